@@ -1,0 +1,18 @@
+# Notes
+
+## Open questions
+- **What is a step, and how many are allowed?** The spec doesn't say. Here a step is one difference
+  applied, so a whole copy takes 0. Each store has its own limits: 4 steps unless its owner chooses
+  otherwise, and 1 for a favorite.
+- **Is "close to a root" a wish or a rule?** Here it's a rule, which holds from the moment that a
+  file becomes a favorite, even if that costs space.
+- **What if a design is saved again under the same name?** It's refused unless the bytes are the
+  same, so that adding never loses a design.
+
+## Rules that must always hold
+1. Every file comes back byte for byte. If the disk has damaged it, I'm told, and get no wrong bytes.
+2. No file takes more steps to get back than I allow, and a favorite no more than favorites may.
+3. Deleting a file never strands another that was based on it.
+4. A difference is used only when it's smaller than the whole file.
+5. A crash, a full disk or a second command never leaves a change half made.
+6. A sealed pack is never changed, and is only deleted once no file needs it.
