@@ -1,0 +1,78 @@
+// Finds what a target shares with a base, and writes the difference between them.
+import ./delta { Match }
+
+// The index knows a block of the base by this many bytes at its start.
+const window = 16
+
+// A shorter match would cost about as much to describe as to insert.
+const min_match = 8
+
+// A base with more blocks than this gets longer ones, which keeps its index within 32 MiB.
+const max_blocks = 1 << 21
+
+// The most bytes that the search passes over at a time, in a stretch where nothing matches.
+const max_skip = 31
+
+// A base with an index of its blocks, which can be compared with any number of targets.
+pub type Differ { pub readonly base: [u8], slots: List<Size> }
+
+pub fn Differ.new(base: [u8]) -> Differ {
+  var block_size = window
+  while base.size / block_size > max_blocks { block_size *= 2 }
+  var slots = List<Size>.filled(2 * (base.size / block_size) + 1, 0)
+
+  // Going backward leaves the first of several equal blocks, which has the longest run after it.
+  for block in reverse 0..base.size / block_size {
+    at = block * block_size
+    slots[slot_of(base, at, slots.size)] = at
+  }
+
+  Differ { base, slots }
+}
+
+// Returns a difference that rebuilds the target from the base.
+pub fn Differ.difference(self, target: [u8]) -> List<u8> { delta.encode(target, @matches(target)) }
+
+fn Differ.matches(self, target: [u8]) -> List<Match> {
+  var matches = List<Match>(), last = Match { at: 0, source: 0, size: 0 }, at: Size = 0
+  while at + window <= target.size {
+    done = last.at + last.size
+
+    // Moving a vertex overwrites numbers in place, so first try carrying on from the last match.
+    var found = grow_match(@base, last.source + (at - last.at), target, at, done)
+    if found.size < min_match {
+      found = grow_match(@base, @slots[slot_of(target, at, @slots.size)], target, at, done)
+    }
+
+    if found.size >= min_match {
+      matches.push(found)
+      last = found
+      at = found.at + found.size
+    } else {
+      // The skip is odd, so that it still lands on the start of some block of a long match.
+      at += min((at - done) / 64, max_skip) | 1
+    }
+  }
+
+  if last.at + last.size < target.size {
+    matches.push(Match { at: target.size, source: 0, size: 0 })
+  }
+
+  matches
+}
+
+// Returns the longest match that lines `source` up with `at`, and starts no earlier than `done`.
+fn grow_match(base: [u8], source: Size, target: [u8], at: Size, done: Size) -> Match {
+  require done <= at < target.size
+
+  if source >= base.size or base[source] != target[at] { return Match { at, source: 0, size: 0 } }
+  before = base[..source].common_suffix(target[done..at]).size
+  after = base[source..].common_prefix(target[at..]).size
+  Match { at: at - before, source: source - before, size: before + after }
+}
+
+fn slot_of(contents: [u8], at: Size, slot_count: Size) -> Size {
+  hash = contents.load_le64(at) *% 0x9e37_79b9_7f4a_7c15
+    +% contents.load_le64(at + 8) *% 0xc2b2_ae3d_27d4_eb4f
+  Size(hash.mul_high(u64(slot_count)))
+}

@@ -1,0 +1,60 @@
+import random
+
+fn noise(seed: Int, size: Size) -> List<u8> {
+  var rng = random.new(seed)
+  rng.bytes(size)
+}
+
+// Returns the size of the difference, after checking that it rebuilds the target.
+fn measure(base: [u8], target: [u8]) -> Size {
+  difference = Differ(base).difference(target)
+  expect delta.apply(base, difference, target.size) == target
+  difference.size
+}
+
+test "any target is rebuilt from any base" (base: List<u8>, target: List<u8>) {
+  _ = measure(base, target)
+}
+
+type Piece = copied(at: u8, size: u8) | inserted(List<u8>)
+
+test "a target that's spliced from its base costs little more than what's new" (
+  pieces: List<Piece>,
+) {
+  base = noise(1, 10_000)
+  var target = List<u8>(), allowance = 0
+  for piece in pieces {
+    match piece {
+      :copied(at, size) => target.extend(base[Int(at) * 23..][..3000 + Int(size)])
+      :inserted(fresh) => {
+        target.extend(fresh)
+        allowance += fresh.size
+      }
+    }
+  }
+
+  expect measure(base, target) <= allowance + 8 * pieces.size
+}
+
+test "an identical file, an empty one and a run of zeros cost a few bytes" {
+  expect measure(noise(1, 50_000), noise(1, 50_000)) == 5
+  expect measure(noise(1, 100), []) == 0
+  expect measure(List.filled(50_000, u8(0)), List.filled(120_000, u8(0))) == 15
+}
+
+test "numbers that are overwritten in place are found between short matches" {
+  base = noise(1, 12_000)
+  var target = copy base
+  for at in 0..6000 by 12 { target[at] ^= 1 }
+  expect measure(base, target) <= 500 * 5
+}
+
+test "a match is found again after a long stretch of new bytes" {
+  base = noise(1, 20_000)
+  fresh = noise(2, 9000 + each(0..16))
+  expect measure(base, concat([fresh, base[777..]])) <= fresh.size + 8
+}
+
+test "an unrelated file costs more as a difference than whole" {
+  expect measure(noise(1, 5000), noise(2, 5000)) > 5000
+}
