@@ -31,11 +31,22 @@ pub fn Differ.new(base: [u8]) -> Differ {
 }
 
 // Returns a difference that rebuilds the target from the base.
-pub fn Differ.difference(self, target: [u8]) -> List<u8> { delta.encode(target, @matches(target)) }
+pub fn Differ.difference(self, target: [u8]) -> List<u8> {
+  claim delta.apply(@base, result, target.size) == target
+
+  matches = @matches(target)
+  proof delta.encoding_means_target(matches, @base, target, 0)
+  delta.encode(target, matches)
+}
 
 fn Differ.matches(self, target: [u8]) -> List<Match> {
+  claim delta.covers(result, @base, target, 0, target.size)
+
   var matches = List<Match>(), last = Match { at: 0, source: 0, size: 0 }, at: Size = 0
   while at + window <= target.size {
+    invariant delta.covers(matches, @base, target, 0, last.at + last.size)
+    invariant last.at + last.size <= min(at, target.size)
+
     done = last.at + last.size
 
     // Moving a vertex overwrites numbers in place, so first try carrying on from the last match.
@@ -45,6 +56,7 @@ fn Differ.matches(self, target: [u8]) -> List<Match> {
     }
 
     if found.size >= min_match {
+      proof delta.covers_more(matches, @base, target, 0, done, found)
       matches.push(found)
       last = found
       at = found.at + found.size
@@ -55,7 +67,9 @@ fn Differ.matches(self, target: [u8]) -> List<Match> {
   }
 
   if last.at + last.size < target.size {
-    matches.push(Match { at: target.size, source: 0, size: 0 })
+    ending = Match { at: target.size, source: 0, size: 0 }
+    proof delta.covers_more(matches, @base, target, 0, last.at + last.size, ending)
+    matches.push(ending)
   }
 
   matches
@@ -64,6 +78,7 @@ fn Differ.matches(self, target: [u8]) -> List<Match> {
 // Returns the longest match that lines `source` up with `at`, and starts no earlier than `done`.
 fn grow_match(base: [u8], source: Size, target: [u8], at: Size, done: Size) -> Match {
   require done <= at < target.size
+  claim done <= result.at and delta.is_true(result, base, target)
 
   if source >= base.size or base[source] != target[at] { return Match { at, source: 0, size: 0 } }
   before = base[..source].common_suffix(target[done..at]).size
