@@ -1,9 +1,4 @@
-import random
-
-fn noise(seed: Int, size: Size) -> List<u8> {
-  var rng = random.new(seed)
-  rng.bytes(size)
-}
+import ./samples { noise }
 
 // Returns the size of the difference, after checking that it rebuilds the target.
 fn measure(base: [u8], target: [u8]) -> Size {
