@@ -1,0 +1,143 @@
+// The list of a store's files, and the trees that they form.
+import bytes { Bytes }
+import ./sketch { Sketch }
+
+pub type Digest = [u8; 32]
+
+// The most differences that may be applied to get a file back.
+pub data Limits { steps: Size, favorite_steps: Size }
+
+pub fn Limits.allowed_steps(self, is_favorite: Bool) -> Size {
+  if is_favorite { min(@steps, @favorite_steps) } else { @steps }
+}
+
+// What's known about a file, however it's stored.
+pub data Design { size: Size, digest: Digest, sketch: Sketch, is_favorite: Bool }
+
+// A run of bytes in a pack.
+pub data Extent { pack: Size, offset: Size, size: Size }
+
+pub data Entry {
+  design: Design,
+
+  // The extent holds a difference from this file, or a whole copy if there's none.
+  base: Text?,
+  extent: Extent,
+
+  // Getting the file back takes at most this many steps, and exactly this many after `settle`.
+  depth: Size,
+}
+
+// These claims are also tested on every catalog that's read from a disk.
+pub type Catalog { pub readonly limits: Limits, pub readonly files: Map<Text, Entry> }
+  // No file is stranded: its base is here, and is nearer to a root, which rules out a cycle.
+  claim every _, entry in @files {
+    if entry.base is some(name) { @files.get(name) is some(base) and base.depth < entry.depth }
+  }
+  claim every _, entry in @files {
+    entry.depth <= @limits.steps
+      and if entry.design.is_favorite { entry.depth <= @limits.favorite_steps }
+  }
+  claim every _, entry in @files {
+    if entry.base is none {
+      entry.extent.size == entry.design.size
+    } else {
+      entry.extent.size < entry.design.size
+    }
+  }
+
+pub Catalog is Bytes
+
+pub fn Catalog.new(limits: Limits) -> Catalog { Catalog { limits, files: Map() } }
+
+// Whether a file may be stored in this way. One that's already here has to keep its contents and
+// go no deeper, for the sake of those that are based on it.
+pub fn Catalog.accepts(self, name: Str, entry: Entry) -> Bool {
+  if @files.get(name) is some(present) {
+    if entry.depth > present.depth or entry.design.digest != present.design.digest { return false }
+  }
+
+  if entry.depth > @limits.allowed_steps(entry.design.is_favorite) { return false }
+  base_name = entry.base else return entry.extent.size == entry.design.size
+  base = @files.get(base_name) else return false
+  base.depth < entry.depth and entry.extent.size < entry.design.size
+}
+
+pub fn Catalog.put(edit self, name: Str, take entry: Entry) {
+  require @accepts(name, entry)
+  claim @files.get(name) == old entry
+  claim every other: Text {
+    other == name or @files.get(other) == (old @files).get(other)
+  }
+
+  @files[name] = entry
+}
+
+// Returns the files that would be left without a base if these were removed, shallowest first.
+pub fn Catalog.orphans(self, removed: Set<Text>) -> List<Text> {
+  @names_by_depth().filter(name => is_orphan(name, @files[name], removed))
+}
+
+fn is_orphan(name: Str, entry: Entry, removed: Set<Text>) -> Bool {
+  not removed.has(name) and entry.base is some(base) and removed.has(base)
+}
+
+pub fn Catalog.remove(edit self, removed: Set<Text>) {
+  require every name, entry in @files { not is_orphan(name, entry, removed) }
+  claim every name: Text {
+    if removed.has(name) {
+      not @files.has(name)
+    } else {
+      @files.get(name) == (old @files).get(name)
+    }
+  }
+
+  @files.retain((name, _) => not removed.has(name))
+}
+
+// Makes each depth exact, since the files below one that has moved up are nearer to a root too.
+pub fn Catalog.settle(edit self) {
+  for name in @names_by_depth() {
+    entry = @files[name]
+    @put(name, Entry { ..entry, depth: @depth_below(entry.base) })
+  }
+}
+
+// The depth of a file that has this base.
+pub fn Catalog.depth_below(self, base: Text?) -> Size {
+  if base is some(name) { @files[name].depth + 1 } else { 0 }
+}
+
+// Each file comes after its base.
+fn Catalog.names_by_depth(self) -> List<Text> {
+  @files.keys().sorted_by(name => @files[name].depth)
+}
+
+// Returns all that has to be read to get a file back: its own entry, its base's, and so on.
+pub fn Catalog.chain(self, name: Str) -> List<Entry> {
+  require @files.has(name)
+
+  // Every file leads to a whole copy, within the steps that it's allowed.
+  claim terminates
+  claim never panics
+  claim result.size >= 1 and result[0] == @files[name] and result[result.size - 1].base is none
+  claim every i in 1..result.size {
+    result[i - 1].base is some(base) and @files.get(base) == result[i]
+  }
+
+  claim result.size - 1 <= @limits.steps
+  claim if @files[name].design.is_favorite { result.size - 1 <= @limits.favorite_steps }
+
+  var chain: List<Entry> = [@files[name]]
+  while chain[chain.size - 1].base is some(base) {
+    decreases chain[chain.size - 1].depth
+    invariant chain.size >= 1 and chain.size - 1 + chain[chain.size - 1].depth <= @files[name].depth
+    invariant if chain[chain.size - 1].base is some(next) {
+      @files.get(next) is some(entry) and entry.depth < chain[chain.size - 1].depth
+    }
+
+    chain.push(@files[base])
+  }
+
+  chain
+}
