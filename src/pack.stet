@@ -1,0 +1,68 @@
+// Sealed packs. A pack is a header, then whole copies and differences end to end, and last its
+// seal, which is the SHA-256 of all that. It appears whole or not at all, and is never edited.
+import io
+import sha256 { Sha256 }
+import ./catalog { Extent }
+
+const header = "bottles pack 1\n"
+const seal_size = 32
+
+pub fn file_name(number: Size) -> Text { "{number.zero_pad(6)}.pack" }
+
+// Returns none for any name that `file_name` doesn't give.
+fn number_of(name: Str) -> Size? {
+  digits = try name.strip_suffix(".pack")
+  number = try Size.of(try digits.parse_digits(10))
+  if file_name(number) == name { number } else { none }
+}
+
+fn path(folder: Path, number: Size) -> Path { "{folder}/{file_name(number)}" }
+
+// Writes a pack from what `fill` appends. Each append says where its bytes went.
+pub fn write<E>(
+  folder: Path,
+  number: Size,
+  fill: fn(fn([u8]) -> Extent fails io.Error) fails E | io.Error,
+) {
+  io.save_with(path(folder, number), add => {
+    var seal = Sha256.new()
+    add(header)
+    seal.add(header)
+    fill(payload => {
+      extent = Extent { pack: number, offset: seal.size(), size: payload.size }
+      add(payload)
+      seal.add(payload)
+      extent
+    })
+
+    add(seal.digest())
+  })
+}
+
+// Returns none if the pack is missing or too short.
+pub fn read(folder: Path, extent: Extent) -> List<u8>? {
+  file = try open(folder, extent.pack)
+  if extent.offset + extent.size > file.size() { return none }
+  file.read_exact(extent.offset, extent.size)
+}
+
+// Whether a pack is there, and is just as it was written.
+pub fn is_intact(folder: Path, number: Size) -> Bool {
+  file = open(folder, number) else return false
+  sealed_size = Size.of(file.size() - seal_size) else return false
+  var seal = Sha256.new()
+  file.read_with(max_bytes: sealed_size, piece => seal.add(piece))
+  file.read_exact(sealed_size, seal_size) is some(saved) and saved == seal.digest()
+}
+
+fn open(folder: Path, number: Size) -> io.File? {
+  io.open(path(folder, number)) catch io.Error { reason: :missing, .. } { return none }
+}
+
+// Returns the numbers of the packs in a folder.
+pub fn list(folder: Path) -> List<Size> {
+  io.list_names(folder).filter_map(name => number_of(name))
+}
+
+// The removal isn't synced. If a power cut brings the pack back, the next change removes it again.
+pub fn remove(folder: Path, number: Size) { io.remove(path(folder, number), durable: false) }

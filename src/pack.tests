@@ -1,0 +1,40 @@
+import system { FakeDisk }
+
+with Fs, Disk, FileInfo, FileControl = FakeDisk.new()
+
+fn write_parts(parts: [List<u8>]) -> List<Extent> {
+  io.make_folders("store")
+  var extents = List<Extent>()
+  write("store", 7, append => for part in parts { extents.push(append(part)) })
+  extents
+}
+
+test "each part reads back from a sealed pack" (parts: List<List<u8>>) {
+  for index, extent in write_parts(parts) { expect read("store", extent) == parts[index] }
+  expect is_intact("store", 7)
+}
+
+test "changing any byte, or cutting the pack there, breaks its seal" {
+  _ = write_parts([[1, 2, 3]])
+  var contents = io.read("store/000007.pack")
+  at = each(0..contents.size)
+  if each(true, false) { contents[at] ^= 1 } else { contents.truncate(at) }
+  io.save("store/000007.pack", contents)
+  expect not is_intact("store", 7)
+}
+
+test "nothing is read from past a pack's end, or from one that's gone" {
+  extent = write_parts([[1, 2, 3]])[0]
+  expect read("store", Extent { ..extent, size: 1 << 50 }) is none
+  remove("store", 7)
+  expect read("store", extent) is none and not is_intact("store", 7)
+}
+
+test "other files aren't taken for packs" {
+  _ = write_parts([])
+  for name in ["8.pack", "0000008.pack", "notes.pack", "000008.pack.bak", ".pack"] {
+    io.save("store/{name}", "")
+  }
+
+  expect list("store") == [7]
+}
