@@ -141,3 +141,10 @@ pub fn Catalog.chain(self, name: Str) -> List<Entry> {
 
   chain
 }
+
+// Returns the numbers of the packs that hold some file.
+pub fn Catalog.packs(self) -> Set<Size> {
+  claim every _, entry in @files { result.has(entry.extent.pack) }
+
+  Set.of(@files.map((_, entry) => entry.extent.pack))
+}

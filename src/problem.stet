@@ -1,0 +1,25 @@
+// The reasons that a command is refused, in the user's words.
+
+pub type Problem =
+  | not_a_store(folder: Text)
+  | not_empty(folder: Text)
+  | no_such_file(name: Text)
+  | name_taken(name: Text)
+  | output_in_store
+  | damaged_catalog
+  | damaged_file(name: Text)
+
+pub Problem is Shown {
+  fn text(self) -> Text {
+    match self {
+      :not_a_store(folder) => "there's no store at \"{folder}\". Make one with init"
+      :not_empty(folder) => "\"{folder}\" isn't empty, and a new store needs a folder of its own"
+      :no_such_file(name) => "\"{name}\" isn't in the store"
+      :name_taken(name) =>
+        "\"{name}\" is already stored with other contents. Choose a name with --as"
+      :output_in_store => "the output can't go in the store's own folder"
+      :damaged_catalog => "the store's catalog is damaged"
+      :damaged_file(name) => "\"{name}\" is damaged"
+    }
+  }
+}

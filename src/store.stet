@@ -1,0 +1,135 @@
+// A store on disk: a folder with sealed packs, and a catalog of what's in them.
+//
+// A change writes new packs, then replaces the catalog in one step, and only then removes the packs
+// that are no longer used. So wherever it stops, the catalog on disk has all that it needs.
+import bytes { Bytes }
+import file_changes
+import file_trees
+import io
+import sha256
+import ./catalog { Catalog, Design, Entry, Extent, Limits }
+import ./delta
+import ./pack
+import ./problem { Problem }
+
+const seal_size = 32
+
+// The catalog file holds this, and then its SHA-256. Packs from `next_pack` on have never been part
+// of the store, so their numbers are free.
+data Saved { catalog: Catalog, next_pack: Size }
+
+Saved is Bytes { is_saved = true }
+
+pub type Store { pub readonly folder: Path, pub catalog: Catalog, next_pack: Size }
+
+pub fn create(folder: Path, limits: Limits) {
+  io.make_folders(folder)
+  _lock = lock(folder, shared: false)
+  if not io.list_names(folder).all(name => file_trees.is_unfinished(name)) {
+    fail Problem.not_empty(folder.display())
+  }
+
+  save(Store { folder, catalog: Catalog(limits), next_pack: 1 })
+}
+
+// Looks at a store while no other command can change it.
+pub fn inspect<T: Owned, E>(folder: Path, look: fn(Store) -> T fails E | Problem | io.Error) -> T {
+  _lock = lock(folder, shared: true)
+  look(load(folder))
+}
+
+// Every command that changes a store goes through here, and takes effect whole or not at all.
+pub fn change<E>(folder: Path, work: fn(edit Store) fails E | Problem | io.Error) {
+  _lock = lock(folder, shared: false)
+  before = load(folder)
+  discard_unfinished(before)
+
+  var after = copy before
+  work(edit after) catch e {
+    discard_unfinished(before) catch cleanup { Log.line("bottles: couldn't clean up: {cleanup}") }
+    fail e
+  }
+
+  after.catalog.settle()
+  save(after)
+  remove_unused_packs(after) catch e {
+    Log.line("bottles: the change is saved, but an unused pack is left: {e}")
+  }
+}
+
+// Removes what a change has left behind if it failed or was killed.
+fn discard_unfinished(store: Store) {
+  _ = file_changes.remove_temps(store.folder)
+  remove_unused_packs(store, from: store.next_pack)
+}
+
+fn remove_unused_packs(store: Store, from: Size = 0) {
+  used = store.catalog.packs()
+  for number in pack.list(store.folder) {
+    if number >= from and not used.has(number) { pack.remove(store.folder, number) }
+  }
+}
+
+fn lock(folder: Path, shared: Bool) -> io.Lock {
+  io.lock("{folder}/", shared: shared) catch io.Error { reason: :missing, .. } {
+    fail Problem.not_a_store(folder.display())
+  }
+}
+
+fn load(folder: Path) -> Store {
+  sealed = io.read("{folder}/catalog") catch io.Error { reason: :missing, .. } {
+    fail Problem.not_a_store(folder.display())
+  }
+
+  end = Size.of(sealed.size - seal_size) else fail Problem.damaged_catalog
+  if sha256.sha256(sealed[..end]) != sealed[end..] { fail Problem.damaged_catalog }
+  saved = bytes.try_decode<Saved>(sealed[..end]) else fail Problem.damaged_catalog
+  Store { folder, catalog: saved.catalog, next_pack: saved.next_pack }
+}
+
+fn save(store: Store) {
+  encoded = bytes.encode(Saved { catalog: store.catalog, next_pack: store.next_pack })
+  io.save("{store.folder}/catalog", concat([encoded, sha256.sha256(encoded)]))
+}
+
+pub fn Store.entry(self, name: Str) -> read Entry {
+  @catalog.files.get(name) else fail Problem.no_such_file(name)
+}
+
+// Rebuilds a file from the whole copy at its root.
+pub fn Store.get(self, name: Str) -> List<u8> {
+  claim if succeeds {
+    @catalog.files.get(name) is some(entry) and sha256.sha256(result) == entry.design.digest
+  }
+
+  digest = @entry(name).design.digest
+  var contents = List<u8>()
+  for link in reverse @catalog.chain(name) {
+    payload = pack.read(@folder, link.extent) else fail Problem.damaged_file(name)
+    contents = if link.base is none {
+      payload
+    } else {
+      delta.apply(contents, payload, link.design.size) else fail Problem.damaged_file(name)
+    }
+  }
+
+  if sha256.sha256(contents) != digest { fail Problem.damaged_file(name) }
+  contents
+}
+
+// Writes a new pack, which is kept if the catalog refers to it when the change ends.
+pub fn Store.write_pack<E>(
+  edit self,
+  fill: fn(fn([u8]) -> Extent fails io.Error) fails E | io.Error,
+) {
+  @next_pack += 1
+  pack.write(@folder, @next_pack - 1, fill)
+}
+
+// Stores one file in a pack of its own. The payload is its difference from the base, if it has one.
+pub fn Store.put(edit self, name: Str, design: Design, base: Text?, payload: [u8]) {
+  var written: Extent? = none
+  @write_pack(append => written = append(payload))
+  extent = written else panic("a pack that's written has been filled")
+  @catalog.put(name, Entry { design, base, extent, depth: @catalog.depth_below(base) })
+}
