@@ -5,6 +5,7 @@ import system
 import ./catalog { Limits }
 import ./changes
 import ./problem { Problem }
+import ./report { report }
 import ./store
 
 // Stores large, similar files as differences from one another.
@@ -17,6 +18,7 @@ type Command =
   | init(Init)            // make an empty store
   | add(Add)              // store files
   | get(name: Text, Get)  // get a file back
+  | report                // show the space saved, and what each file costs to get back
 
 data Init {
   max_steps: Size = 4,       // the most differences to apply to get a file back
@@ -55,12 +57,15 @@ fn get(folder: Path, name: Str, out: Path?) {
   io.save_or_print(out, write => write(contents))
 }
 
+fn print(text: Str) { io.with_stdout(write => write(text)) }
+
 fn run(folder: Path, command: Command) {
   match command {
     :init(init) =>
       store.create(folder, Limits { steps: init.max_steps, favorite_steps: init.favorite_steps })
     :add(options) => add(folder, options)
     :get(name, options) => get(folder, name, options.out?.path())
+    :report => print(store.inspect(folder, opened => report(opened.catalog, opened.disk_size())))
   }
 }
 

@@ -32,8 +32,10 @@ fn with_store(scene: fn()) {
   })
 }
 
+fn contents_of(path: Str) -> List<u8> { read_file_bytes(path) else panic("the file is missing") }
+
 fn flip_byte(path: Str, at: Size) {
-  var contents = read_file_bytes(path) else panic("the test has made this file")
+  var contents = contents_of(path)
   contents[at] ^= 1
   write_file(path, contents)
 }
@@ -86,6 +88,15 @@ test "damage is reported, and no wrong bytes come back" with scenarios {
     expect_refusal("store get round", `"round" is damaged`)
     flip_byte("store/catalog", 100)
     expect_refusal("store add square", "the store's catalog is damaged")
+  })
+}
+
+test "the report counts what's really on the disk" with scenarios {
+  with_store(() => {
+    _ = ok("add round square")
+    on_disk =
+      ["catalog", "000001.pack", "000002.pack"].sum(name => Int(contents_of("store/{name}").size))
+    expect ok("report").contains("On disk:    {on_disk.with_commas()} bytes")
   })
 }
 

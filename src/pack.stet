@@ -66,3 +66,6 @@ pub fn list(folder: Path) -> List<Size> {
 
 // The removal isn't synced. If a power cut brings the pack back, the next change removes it again.
 pub fn remove(folder: Path, number: Size) { io.remove(path(folder, number), durable: false) }
+
+// Returns none if the pack is missing.
+pub fn size(folder: Path, number: Size) -> Size? { (try open(folder, number)).size() }

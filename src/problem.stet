@@ -7,6 +7,7 @@ pub type Problem =
   | name_taken(name: Text)
   | output_in_store
   | damaged_catalog
+  | damaged_pack(name: Text)
   | damaged_file(name: Text)
 
 pub Problem is Shown {
@@ -19,6 +20,7 @@ pub Problem is Shown {
         "\"{name}\" is already stored with other contents. Choose a name with --as"
       :output_in_store => "the output can't go in the store's own folder"
       :damaged_catalog => "the store's catalog is damaged"
+      :damaged_pack(name) => "{name} is missing, or its seal is broken"
       :damaged_file(name) => "\"{name}\" is damaged"
     }
   }

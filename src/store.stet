@@ -133,3 +133,13 @@ pub fn Store.put(edit self, name: Str, design: Design, base: Text?, payload: [u8
   extent = written else panic("a pack that's written has been filled")
   @catalog.put(name, Entry { design, base, extent, depth: @catalog.depth_below(base) })
 }
+
+// The space that the catalog and its packs take.
+pub fn Store.disk_size(self) -> Int {
+  var total = Int(io.open("{@folder}/catalog").size())
+  for number in @catalog.packs() {
+    total += pack.size(@folder, number) else fail Problem.damaged_pack(pack.file_name(number))
+  }
+
+  total
+}

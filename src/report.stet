@@ -1,0 +1,66 @@
+// Shows a store's trees, what each file costs to get back, and the space that's saved.
+import unicode
+import ./catalog { Catalog }
+
+// `disk_size` is that of the catalog and its packs, including parts that no file uses any more.
+pub fn report(catalog: Catalog, disk_size: Int) -> Text {
+  var rows: List<List<Text>> = [["FILE", "SIZE", "STORED", "STEPS", "BYTES READ"]]
+  for row in tree_rows(catalog) {
+    chain = catalog.chain(row.name)
+    entry = chain[0]
+    rows.push([
+      "{row.branch}{row.name}{if entry.design.is_favorite { " *" } else { "" }}",
+      entry.design.size.with_commas(),
+      entry.extent.size.with_commas(),
+      "{chain.size - 1}",
+      chain.sum(link => Int(link.extent.size)).with_commas(),
+    ])
+  }
+
+  files = unicode.format_table(rows, [:left, :right, :right, :right, :right])
+  "{files}\n{summary(catalog, disk_size)}"
+}
+
+// `branch` is drawn before the name, and `trunk` before the branches of those that are based on it.
+data Row { name: Text, branch: Text = "", trunk: Text = "" }
+
+// Lists each root by name, followed by the files below it.
+fn tree_rows(catalog: Catalog) -> List<Row> {
+  by_base = catalog.files.keys().sorted().group_by(name => catalog.files[name].base)
+  roots = by_base.get(none) else return []
+  var rows = List<Row>(), pending = roots.reversed().map(name => Row { name })
+  while pending.pop() is some(row) {
+    if by_base.get(row.name) is some(children) {
+      for index, name in reverse children {
+        is_last = index == children.size - 1
+        pending.push(Row {
+          name,
+          branch: row.trunk + if is_last { "└─ " } else { "├─ " },
+          trunk: row.trunk + if is_last { "   " } else { "│  " },
+        })
+      }
+    }
+
+    rows.push(row)
+  }
+
+  rows
+}
+
+fn summary(catalog: Catalog, disk_size: Int) -> Text {
+  entries = catalog.files.values()
+  whole_count = entries.count(entry => entry.base is none)
+  full_size = entries.sum(entry => Int(entry.design.size))
+  overhead = disk_size - entries.sum(entry => Int(entry.extent.size))
+  saved = full_size - disk_size
+  share = if full_size > 0 { " ({(100.0 * F64(saved) / F64(full_size)).to_fixed(1)}%)" } else { "" }
+  limits = catalog.limits
+  """
+    Files:      {entries.size}, of which {whole_count} whole
+    Most steps: {limits.allowed_steps(false)}, or {limits.allowed_steps(true)} for a favorite (*)
+    Full size:  {full_size.with_commas()} bytes
+    On disk:    {disk_size.with_commas()} bytes, with {overhead.with_commas()} for the catalog, seals and old data
+    Saved:      {saved.with_commas()} bytes{share}
+
+    """
+}
