@@ -1,9 +1,14 @@
 // The changes that are made a file at a time, between repacks.
+import cores
 import sha256
-import ./catalog { Design }
+import ./catalog { Catalog, Design }
+import ./differ { Differ }
 import ./problem { Problem }
 import ./sketch { Sketch }
 import ./store { Store }
+
+// How many of its nearest relatives a file is measured against.
+const candidate_count = 4
 
 // Adding the same bytes under the same name again is harmless, so that a command can be repeated.
 pub fn add(edit store: Store, name: Str, contents: [u8]) {
@@ -14,5 +19,39 @@ pub fn add(edit store: Store, name: Str, contents: [u8]) {
   }
 
   design = Design { size: contents.size, digest, sketch: Sketch(contents), is_favorite: false }
-  store.put(name, design, none, contents)
+  place(edit store, name, design, contents, store.catalog.limits.allowed_steps(false))
+}
+
+// Stores a file at most `max_depth` steps from a root, in the smallest form that's found.
+fn place(edit store: Store, name: Str, design: Design, contents: [u8], max_depth: Size) {
+  candidates = candidate_bases(store.catalog, design.sketch, max_depth)
+  differences = cores.map(candidates, base => measure(store, base, contents))
+  var best: (Text, List<u8>)? = none, best_size = contents.size
+  for index, measured in take differences {
+    if take measured is some(difference) and difference.size < best_size {
+      best_size = difference.size
+      best = (candidates[index], difference)
+    }
+  }
+
+  match best {
+    some((base, difference)) => store.put(name, design, base, difference)
+    none => store.put(name, design, none, contents)
+  }
+}
+
+fn candidate_bases(catalog: Catalog, sketch: Sketch, max_depth: Size) -> List<Text> {
+  names = catalog.files.keys().filter(name => catalog.files[name].depth < max_depth)
+  relatives = sketch.relatives(names.map(name => catalog.files[name].design.sketch))
+  relatives.first_items(candidate_count).map(position => names[position])
+}
+
+// Returns none if the base is damaged, since that shouldn't stop another file from being saved.
+fn measure(store: Store, base: Str, contents: [u8]) -> List<u8>? {
+  base_contents = store.get(base) catch Problem(:damaged_file(_)) {
+    Log.line("bottles: {base} is damaged, so it isn't used as a base")
+    return none
+  }
+
+  Differ(base_contents).difference(contents)
 }

@@ -1,6 +1,7 @@
 // These tests run the real main on a simulated machine.
 import server/scenarios {
-  CommandResult, check_all_or_nothing, check_concurrent, read_file_bytes, run_command, write_file,
+  CommandResult, check_all_or_nothing, check_concurrent, main_host, read_file_bytes, run_command,
+  write_file,
 }
 import ./samples { bottle }
 
@@ -21,13 +22,13 @@ fn retrieved(name: Str) -> List<u8>? {
 }
 
 // Starts with an empty store. Each of round, capped and sloped is nearest to the one before it.
-fn with_store(scene: fn()) {
+fn with_store(options: Str = "", scene: fn()) {
   scenarios.run(main, autostart: false, () => {
     write_file("round", bottle(1))
     write_file("capped", bottle(1, cap: 1))
     write_file("sloped", bottle(1, shoulder: 1, cap: 1))
     write_file("square", bottle(2))
-    _ = ok("init")
+    _ = ok("init {options}")
     scene()
   })
 }
@@ -38,6 +39,15 @@ fn flip_byte(path: Str, at: Size) {
   var contents = contents_of(path)
   contents[at] ^= 1
   write_file(path, contents)
+}
+
+// Describes the trees by name, as in "a b<a", where a is whole and b is based on it.
+fn shape() -> Text {
+  files = main_host().run_function(() => store.inspect("store", opened => opened.catalog.files))
+  files
+    .map((name, entry) => if entry.base is some(base) { "{name}<{base}" } else { name })
+    .sorted()
+    .join(" ")
 }
 
 test "a file comes back under its own name or a chosen one" with scenarios {
@@ -88,6 +98,33 @@ test "damage is reported, and no wrong bytes come back" with scenarios {
     expect_refusal("store get round", `"round" is damaged`)
     flip_byte("store/catalog", 100)
     expect_refusal("store add square", "the store's catalog is damaged")
+  })
+}
+
+test "a variant is stored against its nearest relative, and a stranger is kept whole"
+    with scenarios {
+  with_store(() => {
+    _ = ok("add round capped sloped square")
+    expect shape() == "capped<round round sloped<capped square"
+    expect retrieved("sloped") == contents_of("sloped")
+  })
+}
+
+test "a relative that's too deep is passed over" with scenarios {
+  (limit, expected) = each((1, "capped<round round sloped<round"), (0, "capped round sloped"))
+  with_store("--max-steps {limit}", () => {
+    _ = ok("add round capped sloped")
+    expect shape() == expected
+  })
+}
+
+test "a damaged relative is passed over, with a warning" with scenarios {
+  with_store(() => {
+    _ = ok("add round")
+    flip_byte("store/000001.pack", 100)
+    expect run_command("store add capped")
+      == CommandResult { stderr: "bottles: round is damaged, so it isn't used as a base\n" }
+    expect retrieved("capped") == contents_of("capped")
   })
 }
 
