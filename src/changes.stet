@@ -22,9 +22,29 @@ pub fn add(edit store: Store, name: Str, contents: [u8]) {
   place(edit store, name, design, contents, store.catalog.limits.allowed_steps(false))
 }
 
+// Removes files, after storing in another way those that were based on them.
+pub fn remove(edit store: Store, names: Set<Text>) {
+  for name in names { _ = store.entry(name) }
+
+  // An orphan goes no deeper, so the files below it stay within their limits as they are.
+  for orphan in store.catalog.orphans(names) {
+    entry = store.entry(orphan)
+    place(edit store, orphan, entry.design, store.get(orphan), entry.depth, leaving: names)
+  }
+
+  store.catalog.remove(names)
+}
+
 // Stores a file at most `max_depth` steps from a root, in the smallest form that's found.
-fn place(edit store: Store, name: Str, design: Design, contents: [u8], max_depth: Size) {
-  candidates = candidate_bases(store.catalog, design.sketch, max_depth)
+fn place(
+  edit store: Store,
+  name: Str,
+  design: Design,
+  contents: [u8],
+  max_depth: Size,
+  leaving: Set<Text> = Set(),
+) {
+  candidates = candidate_bases(store.catalog, design.sketch, max_depth, leaving)
   differences = cores.map(candidates, base => measure(store, base, contents))
   var best: (Text, List<u8>)? = none, best_size = contents.size
   for index, measured in take differences {
@@ -40,8 +60,14 @@ fn place(edit store: Store, name: Str, design: Design, contents: [u8], max_depth
   }
 }
 
-fn candidate_bases(catalog: Catalog, sketch: Sketch, max_depth: Size) -> List<Text> {
-  names = catalog.files.keys().filter(name => catalog.files[name].depth < max_depth)
+fn candidate_bases(
+  catalog: Catalog,
+  sketch: Sketch,
+  max_depth: Size,
+  leaving: Set<Text>,
+) -> List<Text> {
+  names = catalog.files.keys()
+    .filter(name => catalog.files[name].depth < max_depth and not leaving.has(name))
   relatives = sketch.relatives(names.map(name => catalog.files[name].design.sketch))
   relatives.first_items(candidate_count).map(position => names[position])
 }

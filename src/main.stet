@@ -18,6 +18,7 @@ type Command =
   | init(Init)            // make an empty store
   | add(Add)              // store files
   | get(name: Text, Get)  // get a file back
+  | remove(names: Names)  // delete files
   | report                // show the space saved, and what each file costs to get back
 
 data Init {
@@ -34,6 +35,7 @@ data Get {
   out: cli.File?,  // write it here, and not to standard output
 }
 
+type Names = List<Text> where it.size > 0
 type Name = Text where not it.is_empty(), "can't be empty"
 
 Options is cli.Cli { folder as "STORE", command as "COMMAND" }
@@ -65,6 +67,8 @@ fn run(folder: Path, command: Command) {
       store.create(folder, Limits { steps: init.max_steps, favorite_steps: init.favorite_steps })
     :add(options) => add(folder, options)
     :get(name, options) => get(folder, name, options.out?.path())
+    :remove(names) =>
+      store.change(folder, (edit opened) => changes.remove(edit opened, Set.of(names)))
     :report => print(store.inspect(folder, opened => report(opened.catalog, opened.disk_size())))
   }
 }

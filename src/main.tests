@@ -128,6 +128,41 @@ test "a damaged relative is passed over, with a warning" with scenarios {
   })
 }
 
+test "files that were based on a removed one find another base, or become whole" with scenarios {
+  (removed, expected) = each(
+    ("capped", "round sloped<round"),
+    ("round", "capped sloped<capped"),
+    ("round capped round", "sloped"),
+  )
+
+  with_store(() => {
+    _ = ok("add round capped sloped")
+    _ = ok("remove {removed}")
+    expect shape() == expected
+    expect retrieved("sloped") == contents_of("sloped")
+  })
+}
+
+test "a pack goes with its last file" with scenarios {
+  with_store(() => {
+    _ = ok("add round square")
+    expect_refusal("store remove round oval", `"oval" isn't in the store`)
+    _ = ok("remove round")
+    expect read_file_bytes("store/000001.pack") is none
+    expect retrieved("square") == contents_of("square")
+  })
+}
+
+test "a base stays while a file that needs it can't be rebuilt, unless both go" with scenarios {
+  with_store(() => {
+    _ = ok("add round capped")
+    flip_byte("store/000002.pack", 50)
+    expect_refusal("store remove round", `"capped" is damaged`)
+    _ = ok("remove round capped")
+    expect shape() == ""
+  })
+}
+
 test "the report counts what's really on the disk" with scenarios {
   with_store(() => {
     _ = ok("add round square")

@@ -18,3 +18,6 @@ expect_back() {
 "$PROGRAM" store init
 "$PROGRAM" store add round.obj sloped.obj 'gold cap.obj'
 expect_back round.obj sloped.obj 'gold cap.obj'
+
+"$PROGRAM" store remove round.obj
+expect_back sloped.obj 'gold cap.obj'
