@@ -1,7 +1,7 @@
 // The changes that are made a file at a time, between repacks.
 import cores
 import sha256
-import ./catalog { Catalog, Design }
+import ./catalog { Catalog, Design, Entry }
 import ./differ { Differ }
 import ./problem { Problem }
 import ./sketch { Sketch }
@@ -33,6 +33,18 @@ pub fn remove(edit store: Store, names: Set<Text>) {
   }
 
   store.catalog.remove(names)
+}
+
+// A file that's too deep for a favorite moves toward a root at once.
+pub fn set_favorite(edit store: Store, name: Str, is_favorite: Bool) {
+  entry = store.entry(name)
+  design = Design { ..entry.design, is_favorite }
+  allowed = store.catalog.limits.allowed_steps(is_favorite)
+  if entry.depth <= allowed {
+    store.catalog.put(name, Entry { ..entry, design })
+  } else {
+    place(edit store, name, design, store.get(name), allowed)
+  }
 }
 
 // Stores a file at most `max_depth` steps from a root, in the smallest form that's found.

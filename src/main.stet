@@ -15,11 +15,13 @@ data Options {
 }
 
 type Command =
-  | init(Init)            // make an empty store
-  | add(Add)              // store files
-  | get(name: Text, Get)  // get a file back
-  | remove(names: Names)  // delete files
-  | report                // show the space saved, and what each file costs to get back
+  | init(Init)                // make an empty store
+  | add(Add)                  // store files
+  | get(name: Text, Get)      // get a file back
+  | remove(names: Names)      // delete files
+  | favorite(names: Names)    // keep files close to a whole copy
+  | unfavorite(names: Names)  // treat them like the rest again
+  | report                    // show the space saved, and what each file costs to get back
 
 data Init {
   max_steps: Size = 4,       // the most differences to apply to get a file back
@@ -59,6 +61,12 @@ fn get(folder: Path, name: Str, out: Path?) {
   io.save_or_print(out, write => write(contents))
 }
 
+fn set_favorites(folder: Path, names: [Text], is_favorite: Bool) {
+  store.change(folder, (edit opened) => {
+    for name in names { changes.set_favorite(edit opened, name, is_favorite) }
+  })
+}
+
 fn print(text: Str) { io.with_stdout(write => write(text)) }
 
 fn run(folder: Path, command: Command) {
@@ -69,6 +77,8 @@ fn run(folder: Path, command: Command) {
     :get(name, options) => get(folder, name, options.out?.path())
     :remove(names) =>
       store.change(folder, (edit opened) => changes.remove(edit opened, Set.of(names)))
+    :favorite(names) => set_favorites(folder, names, true)
+    :unfavorite(names) => set_favorites(folder, names, false)
     :report => print(store.inspect(folder, opened => report(opened.catalog, opened.disk_size())))
   }
 }

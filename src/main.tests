@@ -163,6 +163,19 @@ test "a base stays while a file that needs it can't be rebuilt, unless both go" 
   })
 }
 
+test "a new favorite moves as near to a root as its limit asks" with scenarios {
+  (limit, place) = each((2, "sloped<capped"), (1, "sloped<round"), (0, "sloped"))
+  with_store("--favorite-steps {limit}", () => {
+    _ = ok("add round capped sloped")
+    _ = ok("favorite sloped")
+    expect shape() == "capped<round round {place}"
+    expect retrieved("sloped") == contents_of("sloped")
+    expect ok("report").contains("sloped *")
+    _ = ok("unfavorite sloped")
+    expect not ok("report").contains("sloped *")
+  })
+}
+
 test "the report counts what's really on the disk" with scenarios {
   with_store(() => {
     _ = ok("add round square")
