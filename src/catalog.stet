@@ -148,3 +148,6 @@ pub fn Catalog.packs(self) -> Set<Size> {
 
   Set.of(@files.map((_, entry) => entry.extent.pack))
 }
+
+// The size of all the whole copies and differences.
+pub fn Catalog.stored_size(self) -> Int { @files.map((_, entry) => Int(entry.extent.size)).sum() }

@@ -5,6 +5,7 @@ import system
 import ./catalog { Limits }
 import ./changes
 import ./problem { Problem }
+import ./repack
 import ./report { report }
 import ./store
 
@@ -21,6 +22,7 @@ type Command =
   | remove(names: Names)      // delete files
   | favorite(names: Names)    // keep files close to a whole copy
   | unfavorite(names: Names)  // treat them like the rest again
+  | repack(Repack)            // rearrange every file into one new pack
   | report                    // show the space saved, and what each file costs to get back
 
 data Init {
@@ -35,6 +37,11 @@ data Add {
 
 data Get {
   out: cli.File?,  // write it here, and not to standard output
+}
+
+data Repack {
+  max_steps: Size?,       // change the store's limit
+  favorite_steps: Size?,  // change its limit for favorites
 }
 
 type Names = List<Text> where it.size > 0
@@ -67,6 +74,22 @@ fn set_favorites(folder: Path, names: [Text], is_favorite: Bool) {
   })
 }
 
+fn repack_store(folder: Path, options: Repack) {
+  var before = 0, after = 0
+  store.change(folder, (edit opened) => {
+    limits = Limits {
+      steps: options.max_steps else opened.catalog.limits.steps,
+      favorite_steps: options.favorite_steps else opened.catalog.limits.favorite_steps,
+    }
+
+    before = opened.catalog.stored_size()
+    repack.repack(edit opened, limits)
+    after = opened.catalog.stored_size()
+  })
+
+  Console.print("The files took {before.with_commas()} bytes, and now take {after.with_commas()}.")
+}
+
 fn print(text: Str) { io.with_stdout(write => write(text)) }
 
 fn run(folder: Path, command: Command) {
@@ -79,6 +102,7 @@ fn run(folder: Path, command: Command) {
       store.change(folder, (edit opened) => changes.remove(edit opened, Set.of(names)))
     :favorite(names) => set_favorites(folder, names, true)
     :unfavorite(names) => set_favorites(folder, names, false)
+    :repack(options) => repack_store(folder, options)
     :report => print(store.inspect(folder, opened => report(opened.catalog, opened.disk_size())))
   }
 }

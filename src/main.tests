@@ -50,6 +50,8 @@ fn shape() -> Text {
     .join(" ")
 }
 
+fn store_files() -> List<Text> { main_host().run_function(() => io.list_names("store")) }
+
 test "a file comes back under its own name or a chosen one" with scenarios {
   with_store(() => {
     write_file("drafts/note", "a taller cap")
@@ -173,6 +175,38 @@ test "a new favorite moves as near to a root as its limit asks" with scenarios {
     expect ok("report").contains("sloped *")
     _ = ok("unfavorite sloped")
     expect not ok("report").contains("sloped *")
+  })
+}
+
+test "a repack finds better trees, and leaves one new pack" with scenarios {
+  with_store("--max-steps 1", () => {
+    _ = ok("add round sloped capped square")
+    write_file("store/notes.pack", "the owner's own file")
+    expect shape() == "capped<round round sloped<round square"
+    expect ok("repack") == "The files took 5,315 bytes, and now take 5,216.\n"
+    expect shape() == "capped round<capped sloped<capped square"
+    expect store_files() == ["000005.pack", "catalog", "notes.pack"]
+  })
+}
+
+test "a repack can change the limits, and later ones keep them" with scenarios {
+  with_store(() => {
+    _ = ok("add round capped sloped")
+    _ = ok("favorite sloped")
+    _ = ok("repack --favorite-steps 0")
+    expect shape() == "capped<sloped round<capped sloped"
+    _ = ok("repack --max-steps 1")
+    _ = ok("repack")
+    expect shape() == "capped<sloped round<sloped sloped"
+  })
+}
+
+test "a repack that meets damage changes nothing" with scenarios {
+  with_store(() => {
+    _ = ok("add round square")
+    flip_byte("store/000002.pack", 50)
+    expect_refusal("store repack", `"square" is damaged`)
+    expect store_files() == ["000001.pack", "000002.pack", "catalog"]
   })
 }
 

@@ -51,7 +51,7 @@ fn summary(catalog: Catalog, disk_size: Int) -> Text {
   entries = catalog.files.values()
   whole_count = entries.count(entry => entry.base is none)
   full_size = entries.sum(entry => Int(entry.design.size))
-  overhead = disk_size - entries.sum(entry => Int(entry.extent.size))
+  overhead = disk_size - catalog.stored_size()
   saved = full_size - disk_size
   share = if full_size > 0 { " ({(100.0 * F64(saved) / F64(full_size)).to_fixed(1)}%)" } else { "" }
   limits = catalog.limits

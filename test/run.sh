@@ -19,5 +19,11 @@ expect_back() {
 "$PROGRAM" store add round.obj sloped.obj 'gold cap.obj'
 expect_back round.obj sloped.obj 'gold cap.obj'
 
+"$PROGRAM" store favorite 'gold cap.obj'
+"$PROGRAM" store repack
+"$PROGRAM" store report > report
+grep -q '3, of which 1 whole' report
+expect_back round.obj sloped.obj 'gold cap.obj'
+
 "$PROGRAM" store remove round.obj
 expect_back sloped.obj 'gold cap.obj'
