@@ -10,11 +10,12 @@ import ./store { Store }
 // How many of its nearest relatives a file is measured against.
 const candidate_count = 4
 
-// Adding the same bytes under the same name again is harmless, so that a command can be repeated.
+// Adding the same bytes under the same name again does nothing, unless it can mend a damaged file.
 pub fn add(edit store: Store, name: Str, contents: [u8]) {
   digest = sha256.sha256(contents)
   if store.catalog.files.get(name) is some(present) {
     if present.design.digest != digest { fail Problem.name_taken(name) }
+    if store.get_if_intact(name) is none { store.put(name, present.design, none, contents) }
     return
   }
 
@@ -86,7 +87,7 @@ fn candidate_bases(
 
 // Returns none if the base is damaged, since that shouldn't stop another file from being saved.
 fn measure(store: Store, base: Str, contents: [u8]) -> List<u8>? {
-  base_contents = store.get(base) catch Problem(:damaged_file(_)) {
+  base_contents = store.get_if_intact(base) else {
     Log.line("bottles: {base} is damaged, so it isn't used as a base")
     return none
   }

@@ -24,6 +24,7 @@ type Command =
   | unfavorite(names: Names)  // treat them like the rest again
   | repack(Repack)            // rearrange every file into one new pack
   | report                    // show the space saved, and what each file costs to get back
+  | verify                    // check every seal, and rebuild every file
 
 data Init {
   max_steps: Size = 4,       // the most differences to apply to get a file back
@@ -90,6 +91,13 @@ fn repack_store(folder: Path, options: Repack) {
   Console.print("The files took {before.with_commas()} bytes, and now take {after.with_commas()}.")
 }
 
+fn verify(folder: Path) {
+  damage = store.inspect(folder, opened => opened.find_damage())
+  for problem in damage { Console.line(system.unquoted_line("{problem}")) }
+  if not damage.is_empty() { fail Problem.damage_found }
+  Console.print("Every pack and file is intact.")
+}
+
 fn print(text: Str) { io.with_stdout(write => write(text)) }
 
 fn run(folder: Path, command: Command) {
@@ -103,6 +111,7 @@ fn run(folder: Path, command: Command) {
     :favorite(names) => set_favorites(folder, names, true)
     :unfavorite(names) => set_favorites(folder, names, false)
     :repack(options) => repack_store(folder, options)
+    :verify => verify(folder)
     :report => print(store.inspect(folder, opened => report(opened.catalog, opened.disk_size())))
   }
 }

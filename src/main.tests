@@ -210,6 +210,28 @@ test "a repack that meets damage changes nothing" with scenarios {
   })
 }
 
+test "verify names the damage, and its advice mends it" with scenarios {
+  with_store(() => {
+    _ = ok("add round capped square")
+    _ = ok("favorite round")
+    _ = ok("repack --favorite-steps 0")
+    expect ok("verify") == "Every pack and file is intact.\n"
+    flip_byte("store/000004.pack", 100)
+    outcome = run_command("store verify")
+    expect outcome.exit_code == 1
+    expect outcome.stdout.lines() == [
+      "000004.pack is missing, or its seal is broken",
+      `"capped" is damaged`,
+      `"round" is damaged`,
+    ]
+
+    _ = ok("add round")
+    expect retrieved("capped") == contents_of("capped")
+    _ = ok("repack")
+    _ = ok("verify")
+  })
+}
+
 test "the report counts what's really on the disk" with scenarios {
   with_store(() => {
     _ = ok("add round square")

@@ -6,6 +6,7 @@ pub type Problem =
   | no_such_file(name: Text)
   | name_taken(name: Text)
   | output_in_store
+  | damage_found
   | damaged_catalog
   | damaged_pack(name: Text)
   | damaged_file(name: Text)
@@ -19,6 +20,8 @@ pub Problem is Shown {
       :name_taken(name) =>
         "\"{name}\" is already stored with other contents. Choose a name with --as"
       :output_in_store => "the output can't go in the store's own folder"
+      :damage_found =>
+        "the store is damaged. Add each damaged file again or remove it, and then repack"
       :damaged_catalog => "the store's catalog is damaged"
       :damaged_pack(name) => "{name} is missing, or its seal is broken"
       :damaged_file(name) => "\"{name}\" is damaged"

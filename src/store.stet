@@ -3,6 +3,7 @@
 // A change writes new packs, then replaces the catalog in one step, and only then removes the packs
 // that are no longer used. So wherever it stops, the catalog on disk has all that it needs.
 import bytes { Bytes }
+import cores
 import file_changes
 import file_trees
 import io
@@ -117,6 +118,10 @@ pub fn Store.get(self, name: Str) -> List<u8> {
   contents
 }
 
+pub fn Store.get_if_intact(self, name: Str) -> List<u8>? {
+  @get(name) catch Problem(:damaged_file(_)) { return none }
+}
+
 // Writes a new pack, which is kept if the catalog refers to it when the change ends.
 pub fn Store.write_pack<E>(
   edit self,
@@ -142,4 +147,16 @@ pub fn Store.disk_size(self) -> Int {
   }
 
   total
+}
+
+// Checks every pack's seal and rebuilds every file, and returns all that's wrong.
+pub fn Store.find_damage(self) -> List<Problem> {
+  broken = @catalog.packs().keys().sorted().filter(number => not pack.is_intact(@folder, number))
+  var damage = broken.map(number => Problem.damaged_pack(pack.file_name(number)))
+  names = @catalog.files.keys().sorted()
+  for i, is_intact in cores.map(names, name => @get_if_intact(name) is not none) {
+    if not is_intact { damage.push(:damaged_file(names[i])) }
+  }
+
+  damage
 }

@@ -27,3 +27,4 @@ expect_back round.obj sloped.obj 'gold cap.obj'
 
 "$PROGRAM" store remove round.obj
 expect_back sloped.obj 'gold cap.obj'
+"$PROGRAM" store verify
