@@ -241,14 +241,47 @@ test "the report counts what's really on the disk" with scenarios {
   })
 }
 
-test "whatever fails, a command happens whole or not at all" with scenarios {
+// Each of these runs on the store that `with_small_family` makes.
+table Trial | command: Str {
+  add       | "store add four five"
+  remove    | "store remove one"
+  favorite  | "store favorite three"
+  repack    | "store repack --max-steps 1"
+  get       | "store get three"
+  verify    | "store verify"
+}
+
+// These files are text, so that `get` can print them. Each is based on the one before.
+fn with_small_family(scene: fn()) {
   with_store(() => {
-    write_file("one", "a plain cap")
-    write_file("two", "a gold cap")
-    check_all_or_nothing("store add one two", reads: ["store get one", "store get two"])
+    var model = "a round bottle of smoked glass"
+    for name in ["one", "two", "three", "four", "five"] {
+      model += ", with facet number {name} on its shoulder"
+      write_file(name, model)
+    }
+
+    _ = ok("add one two three")
+    expect shape() == "one three<two two<one"
+    scene()
   })
 }
 
-test "two commands at once act as if one ran after the other" with scenarios {
-  with_store(() => check_concurrent("store add round", "store add square"))
+const reads: List<Text> = ["store report", "store verify", "store get three"]
+
+test "whatever fails, a command happens whole or not at all" with scenarios {
+  set_time_limit(300s)
+  trial = each(Trial.add, Trial.remove, Trial.favorite, Trial.repack)
+  with_small_family(() => check_all_or_nothing(trial.command, reads: reads))
+}
+
+test "whatever fails, a store is made whole or can be made again" with scenarios {
+  scenarios.run(main, autostart: false, () => {
+    check_all_or_nothing("store init", reads: ["store report"])
+  })
+}
+
+test "two commands at once act as if one ran after the other" (first: Trial, second: Trial)
+    with scenarios {
+  set_time_limit(300s)
+  with_small_family(() => check_concurrent(first.command, second.command, reads: reads))
 }

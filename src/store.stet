@@ -43,11 +43,11 @@ pub fn inspect<T: Owned, E>(folder: Path, look: fn(Store) -> T fails E | Problem
 pub fn change<E>(folder: Path, work: fn(edit Store) fails E | Problem | io.Error) {
   _lock = lock(folder, shared: false)
   before = load(folder)
-  discard_unfinished(before)
+  clean_up(before)
 
   var after = copy before
   work(edit after) catch e {
-    discard_unfinished(before) catch cleanup { Log.line("bottles: couldn't clean up: {cleanup}") }
+    clean_up(before) catch cleanup { Log.line("bottles: couldn't clean up: {cleanup}") }
     fail e
   }
 
@@ -59,9 +59,16 @@ pub fn change<E>(folder: Path, work: fn(edit Store) fails E | Problem | io.Error
 }
 
 // Removes what a change has left behind if it failed or was killed.
-fn discard_unfinished(store: Store) {
+fn clean_up(store: Store) {
   _ = file_changes.remove_temps(store.folder)
   remove_unused_packs(store, from: store.next_pack)
+
+  // An older pack may belong to the previous catalog, which a power cut could still bring back if
+  // the last change stopped before its sync. Saving again rules that out.
+  if not store.catalog.packs().has_all(Set.of(pack.list(store.folder))) {
+    save(store)
+    remove_unused_packs(store)
+  }
 }
 
 fn remove_unused_packs(store: Store, from: Size = 0) {
