@@ -1,0 +1,103 @@
+// Runs random histories on a store, beside a plain model of what it should hold.
+import system { FakeDisk }
+import ./changes
+import ./repack
+import ./samples { bottle }
+
+with Fs, Disk, FileInfo, FileControl = FakeDisk.new()
+
+type Name = a | b | c | d | e | f | g
+type Few = Int where 0 <= it <= 3
+type Contents = variant(shoulder: Few, cap: Few) | stranger(cap: Few) | raw(List<u8>)
+
+type Action =
+  | add(Name, Contents)
+  | remove(Name, Name)
+  | set_favorite(Name, Bool)
+  | repack
+  | set_limits(steps: Few, favorite_steps: Few)
+
+data ModelFile { contents: List<u8>, is_favorite: Bool = false }
+data Model { files: Map<Text, ModelFile> = Map(), limits: Limits }
+
+fn Contents.bytes(self) -> List<u8> {
+  match self {
+    :variant(shoulder, cap) => bottle(1, shoulder, cap)
+    :stranger(cap) => bottle(2, cap: cap)
+    :raw(contents) => contents
+  }
+}
+
+fn Model.add(edit self, name: Str, contents: List<u8>) {
+  if @files.get_or_insert(name, ModelFile { contents }).contents == contents {
+    change("store", (edit store) => changes.add(edit store, name, contents))
+  } else {
+    expect change("store", (edit store) => changes.add(edit store, name, contents)) fails Problem(
+      :name_taken(_)
+    )
+  }
+}
+
+fn Model.run(edit self, action: Action) {
+  match action {
+    :add(file, contents) => @add(file.name, contents.bytes())
+    :remove(first, second) => {
+      names = Set.of(@files.keys().filter(name => name == first.name or name == second.name))
+      change("store", (edit store) => changes.remove(edit store, names))
+      @files.retain((name, _) => not names.has(name))
+    }
+    :set_favorite(file, is_favorite) => {
+      if not @files.has(file.name) { return }
+      change("store", (edit store) => changes.set_favorite(edit store, file.name, is_favorite))
+      @files[file.name].is_favorite = is_favorite
+    }
+    :repack => {
+      before = load("store").catalog.stored_size()
+      change("store", (edit store) => repack.repack(edit store, @limits))
+      expect load("store").catalog.stored_size() <= before and pack.list("store").size <= 1
+    }
+    :set_limits(steps, favorite_steps) => {
+      @limits = Limits { steps, favorite_steps }
+      change("store", (edit store) => repack.repack(edit store, @limits))
+    }
+  }
+}
+
+fn Model.check(self) {
+  store = load("store")
+  entries = store.catalog.files
+  expect entries.keys().sorted() == @files.keys().sorted()
+  expect Set.of(pack.list("store")) == Set.of(entries.map((_, entry) => entry.extent.pack))
+  for name, file in @files {
+    expect store.get(name) == file.contents
+    var steps = 0, entry = entries[name]
+    while entry.base is some(base) {
+      steps += 1
+      entry = entries[base]
+    }
+
+    expect steps == entries[name].depth and steps <= @limits.steps
+    if file.is_favorite { expect steps <= @limits.favorite_steps }
+    if steps > 0 { expect entries[name].extent.size < file.contents.size }
+  }
+}
+
+test "the rules hold after every step of any history" (actions: List<Action>) {
+  set_time_limit(120s)
+  var model = Model { limits: Limits { steps: 3, favorite_steps: 1 } }
+  create("store", model.limits)
+
+  // A line of variants that reaches the limit makes even a short history worth running.
+  for i, name in ["a", "b", "c", "d", "e"] { model.add(name, bottle(1, i / 2, (i + 1) / 2)) }
+  expect load("store").entry("d").depth == 3
+
+  var sealed = Map<Size, List<u8>>()
+  for action in actions {
+    model.run(action)
+    model.check()
+    for number in pack.list("store") {
+      contents = io.read("store/{pack.file_name(number)}")
+      expect sealed.get_or_insert(number, contents) == contents
+    }
+  }
+}
