@@ -75,15 +75,19 @@ pub fn Catalog.put(edit self, name: Str, take entry: Entry) {
 
 // Returns the files that would be left without a base if these were removed, shallowest first.
 pub fn Catalog.orphans(self, removed: Set<Text>) -> List<Text> {
+  claim every name, entry in @files {
+    if is_orphan(name, entry, removed) { result.has(name) }
+  }
+
   @names_by_depth().filter(name => is_orphan(name, @files[name], removed))
 }
 
-fn is_orphan(name: Str, entry: Entry, removed: Set<Text>) -> Bool {
+pub fn is_orphan(name: Str, entry: Entry, removed: Set<Text>) -> Bool {
   not removed.has(name) and entry.base is some(base) and removed.has(base)
 }
 
 pub fn Catalog.remove(edit self, removed: Set<Text>) {
-  require every name, entry in @files { not is_orphan(name, entry, removed) }
+  proved require every name, entry in @files { not is_orphan(name, entry, removed) }
   claim every name: Text {
     if removed.has(name) {
       not @files.has(name)
@@ -151,3 +155,5 @@ pub fn Catalog.packs(self) -> Set<Size> {
 
 // The size of all the whole copies and differences.
 pub fn Catalog.stored_size(self) -> Int { @files.map((_, entry) => Int(entry.extent.size)).sum() }
+
+pub spec fn Catalog.design_of(self, name: Str) -> Design? { @files.get(name)?.design }

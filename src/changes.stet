@@ -1,7 +1,7 @@
 // The changes that are made a file at a time, between repacks.
 import cores
 import sha256
-import ./catalog { Catalog, Design, Entry }
+import ./catalog { Catalog, Design, Entry, is_orphan }
 import ./differ { Differ }
 import ./problem { Problem }
 import ./sketch { Sketch }
@@ -12,6 +12,15 @@ const candidate_count = 4
 
 // Adding the same bytes under the same name again does nothing, unless it can mend a damaged file.
 pub fn add(edit store: Store, name: Str, contents: [u8]) {
+  claim if succeeds {
+    store.catalog.design_of(name) is some(added) and added.digest == sha256.sha256(contents)
+  }
+
+  // Adding never replaces a design.
+  claim every other, entry in old store.catalog.files {
+    store.catalog.design_of(other) == entry.design
+  }
+
   digest = sha256.sha256(contents)
   if store.catalog.files.get(name) is some(present) {
     if present.design.digest != digest { fail Problem.name_taken(name) }
@@ -25,10 +34,27 @@ pub fn add(edit store: Store, name: Str, contents: [u8]) {
 
 // Removes files, after storing in another way those that were based on them.
 pub fn remove(edit store: Store, names: Set<Text>) {
+  // Just the named files go.
+  claim if succeeds {
+    every name: Text {
+      store.catalog.design_of(name)
+        == if names.has(name) { none } else { (old store.catalog).design_of(name) }
+    }
+  }
+
   for name in names { _ = store.entry(name) }
 
   // An orphan goes no deeper, so the files below it stay within their limits as they are.
-  for orphan in store.catalog.orphans(names) {
+  orphans = store.catalog.orphans(names)
+  for done, orphan in orphans {
+    invariant every name, entry in store.catalog.files {
+      if is_orphan(name, entry, names) { orphans[done..].has(name) }
+    }
+
+    invariant every name: Text {
+      store.catalog.design_of(name) == (old store.catalog).design_of(name)
+    }
+
     entry = store.entry(orphan)
     place(edit store, orphan, entry.design, store.get(orphan), entry.depth, leaving: names)
   }
@@ -57,6 +83,16 @@ fn place(
   max_depth: Size,
   leaving: Set<Text> = Set(),
 ) {
+  claim if succeeds {
+    store.catalog.files.get(name) is some(entry)
+      and entry.design == design
+      and not is_orphan(name, entry, leaving)
+  }
+
+  claim every other: Text {
+    other == name or store.catalog.files.get(other) == (old store.catalog.files).get(other)
+  }
+
   candidates = candidate_bases(store.catalog, design.sketch, max_depth, leaving)
   differences = cores.map(candidates, base => measure(store, base, contents))
   var best: (Text, List<u8>)? = none, best_size = contents.size
@@ -79,6 +115,8 @@ fn candidate_bases(
   max_depth: Size,
   leaving: Set<Text>,
 ) -> List<Text> {
+  claim every name in result { not leaving.has(name) }
+
   names = catalog.files.keys()
     .filter(name => catalog.files[name].depth < max_depth and not leaving.has(name))
   relatives = sketch.relatives(names.map(name => catalog.files[name].design.sketch))

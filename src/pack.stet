@@ -18,17 +18,19 @@ fn number_of(name: Str) -> Size? {
 
 fn path(folder: Path, number: Size) -> Path { "{folder}/{file_name(number)}" }
 
-// Writes a pack from what `fill` appends. Each append says where its bytes went.
-pub fn write<E>(
+// Writes a pack from what `fill` appends, and returns its result. Each append says where its bytes
+// went.
+pub fn write<T: Owned, E>(
   folder: Path,
   number: Size,
-  fill: fn(fn([u8]) -> Extent fails io.Error) fails E | io.Error,
-) {
+  fill: fn(fn([u8]) -> Extent fails io.Error) -> T fails E | io.Error,
+) -> T {
+  var filled: T? = none
   io.save_with(path(folder, number), add => {
     var seal = Sha256.new()
     add(header)
     seal.add(header)
-    fill(payload => {
+    filled = fill(payload => {
       extent = Extent { pack: number, offset: seal.size(), size: payload.size }
       add(payload)
       seal.add(payload)
@@ -37,6 +39,8 @@ pub fn write<E>(
 
     add(seal.digest())
   })
+
+  filled else panic("a pack that's saved has been filled")
 }
 
 // Returns none if the pack is missing or too short.

@@ -1,6 +1,7 @@
 // Arranges all of a store's files afresh, and writes them into one new pack.
 import cores
-import ./catalog { Catalog, Entry, Limits }
+import io
+import ./catalog { Catalog, Entry, Extent, Limits }
 import ./differ { Differ }
 import ./plan { Choice, Placement }
 import ./sketch { Sketch }
@@ -10,13 +11,25 @@ import ./store { Store }
 const nearest_count = 3
 
 pub fn repack(edit store: Store, limits: Limits) {
+  // No file is lost, and each keeps its name, its digest and its place among the favorites.
+  claim every name: Text {
+    store.catalog.design_of(name) == (old store.catalog).design_of(name)
+  }
+
+  claim if succeeds { store.catalog.limits == limits }
+
   names = names_by_rank(store.catalog)
   placements = plan.arrange(measure(store, names, limits))
-  write(edit store, names, placements, limits)
+  links = links_in_order(names, placements)
+
+  source = copy store
+  store.catalog = store.write_pack(append => pack_files(source, links, limits, append))
 }
 
 // Favorites rank first, since they'll be near a root. The digests shuffle the rest.
 fn names_by_rank(catalog: Catalog) -> List<Text> {
+  claim every name: Text { result.has(name) == catalog.files.has(name) }
+
   catalog.files.keys().sorted().sorted_by(name => {
     design = catalog.files[name].design
     (not design.is_favorite, design.digest.load_be64(0))
@@ -82,34 +95,55 @@ fn measure(store: Store, names: [Text], limits: Limits) -> List<plan.File> {
   files
 }
 
-fn write(edit store: Store, names: [Text], placements: [Placement], limits: Limits) {
-  // A base has to be in the new catalog before its dependents.
-  order = placements.sorted_indexes((a, b) => a.level < b.level)
-  links =
-    order.map(file => (names[file], placements[file].choice.map(choice => names[choice.base])))
+data Link { name: Text, base: Text? }
 
-  source = copy store
-  var packed = Catalog(limits)
-  store.write_pack(append => {
-    for batch in links.chunks(cores.count()) {
-      payloads = cores.map(batch, ((name, base)) => payload(source, name, base))
-      for i, (name, base) in batch {
-        design = source.catalog.files[name].design
-        packed.put(name, Entry {
-          design,
-          base,
-          extent: append(payloads[i]),
-          depth: packed.depth_below(base),
-        })
-      }
-    }
+// A base has to be in the new catalog before its dependents.
+fn links_in_order(names: [Text], placements: [Placement]) -> List<Link> {
+  require placements.size == names.size
+  claim every name in names { result.any(link => link.name == name) }
+
+  placements.sorted_indexes((a, b) => a.level < b.level).map(file => {
+    Link { name: names[file], base: placements[file].choice.map(choice => names[choice.base]) }
   })
-
-  store.catalog = packed
 }
 
-fn payload(store: Store, name: Str, base: Text?) -> List<u8> {
-  contents = store.get(name)
-  base_contents = store.get(base else return contents)
-  Differ(base_contents).difference(contents)
+// Appends each file to the new pack, and returns the catalog of it.
+fn pack_files(
+  store: Store,
+  links: [Link],
+  limits: Limits,
+  append: fn([u8]) -> Extent fails io.Error,
+) -> Catalog {
+  claim if succeeds {
+    result.limits == limits
+      and (every name, entry in result.files { store.catalog.design_of(name) == entry.design })
+      and every link in links { result.files.has(link.name) }
+  }
+
+  batch_size = cores.count()
+  var packed = Catalog(limits), batch = List<List<u8>>()
+  for done, link in links {
+    invariant packed.limits == limits
+    invariant every name, entry in packed.files { store.catalog.design_of(name) == entry.design }
+    invariant every earlier in links[..done] { packed.files.has(earlier.name) }
+
+    if done % batch_size == 0 {
+      batch = cores.map(links[done..].first_items(batch_size), next => payload(store, next))
+    }
+
+    packed.put(link.name, Entry {
+      design: store.catalog.files[link.name].design,
+      base: link.base,
+      extent: append(batch[done % batch_size]),
+      depth: packed.depth_below(link.base),
+    })
+  }
+
+  packed
+}
+
+fn payload(store: Store, link: Link) -> List<u8> {
+  contents = store.get(link.name)
+  base = link.base else return contents
+  Differ(store.get(base)).difference(contents)
 }

@@ -72,6 +72,10 @@ fn clean_up(store: Store) {
 }
 
 fn remove_unused_packs(store: Store, from: Size = 0) {
+  claim before pack.remove(_, removed) {
+    every _, entry in store.catalog.files { entry.extent.pack != removed }
+  }
+
   used = store.catalog.packs()
   for number in pack.list(store.folder) {
     if number >= from and not used.has(number) { pack.remove(store.folder, number) }
@@ -130,19 +134,17 @@ pub fn Store.get_if_intact(self, name: Str) -> List<u8>? {
 }
 
 // Writes a new pack, which is kept if the catalog refers to it when the change ends.
-pub fn Store.write_pack<E>(
+pub fn Store.write_pack<T: Owned, E>(
   edit self,
-  fill: fn(fn([u8]) -> Extent fails io.Error) fails E | io.Error,
-) {
+  fill: fn(fn([u8]) -> Extent fails io.Error) -> T fails E | io.Error,
+) -> T {
   @next_pack += 1
   pack.write(@folder, @next_pack - 1, fill)
 }
 
 // Stores one file in a pack of its own. The payload is its difference from the base, if it has one.
 pub fn Store.put(edit self, name: Str, design: Design, base: Text?, payload: [u8]) {
-  var written: Extent? = none
-  @write_pack(append => written = append(payload))
-  extent = written else panic("a pack that's written has been filled")
+  extent = @write_pack(append => append(payload))
   @catalog.put(name, Entry { design, base, extent, depth: @catalog.depth_below(base) })
 }
 
