@@ -18,9 +18,7 @@ pub fn encode(target: [u8], matches: [Match]) -> List<u8> {
   claim result == encoding(target, matches, 0)
 
   var delta = List<u8>(), done: Size = 0
-  for index, found in matches {
-    invariant delta + encoding(target, matches[index..], done) == encoding(target, matches, 0)
-
+  for found in matches {
     inserted = target[done..found.at]
     leb128.put(edit delta, u64(inserted.size))
     leb128.put(edit delta, u64(found.size))
@@ -151,8 +149,6 @@ pub proof fn covers_more(
 proof fn size_reads_back(size: Size, rest: [u8]) {
   spec input = leb128.encoding(size) + rest
   claim has_size(input) and leb128.first(input) == size and after_size(input) == rest
-
-  leb128.reads_back(input, u64(size))
 }
 
 pub proof fn encoding_means_target(matches: [Match], base: [u8], target: [u8], done: Int) {

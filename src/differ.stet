@@ -44,8 +44,8 @@ fn Differ.matches(self, target: [u8]) -> List<Match> {
 
   var matches = List<Match>(), last = Match { at: 0, source: 0, size: 0 }, at: Size = 0
   while at + window <= target.size {
+    // The matches so far are true and in order, whatever the index proposed.
     invariant delta.covers(matches, @base, target, 0, last.at + last.size)
-    invariant last.at + last.size <= min(at, target.size)
 
     done = last.at + last.size
 

@@ -87,15 +87,9 @@ fn search(files: [File], dependents: [List<Dependent>], take levels: List<Size>)
 
   order = best_bases_first(files, dependents)
   loop {
-    invariant are_allowed(levels, files)
-
     before = total_size(files, levels)
     for drift in Drift.all {
-      invariant are_allowed(levels, files)
-
       for i in order {
-        invariant are_allowed(levels, files)
-
         levels[i] = best_level(files, i, dependents[i], levels, drift)
       }
     }

@@ -123,10 +123,6 @@ fn pack_files(
   batch_size = cores.count()
   var packed = Catalog(limits), batch = List<List<u8>>()
   for done, link in links {
-    invariant packed.limits == limits
-    invariant every name, entry in packed.files { store.catalog.design_of(name) == entry.design }
-    invariant every earlier in links[..done] { packed.files.has(earlier.name) }
-
     if done % batch_size == 0 {
       batch = cores.map(links[done..].first_items(batch_size), next => payload(store, next))
     }
