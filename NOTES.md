@@ -16,3 +16,17 @@
 4. A difference is used only when it's smaller than the whole file.
 5. A crash, a full disk or a second command never leaves a change half made.
 6. A sealed pack is never changed, and is only deleted once no file needs it.
+
+## Other rules
+- A file is stored under the last part of its path, and names are compared exactly.
+- If a command names several files and one is refused, it changes nothing.
+- `init` needs a new or empty folder.
+- `get -o` replaces the file that it names, but never writes inside the store's folder.
+- The store's limit holds for favorites too, even if theirs is set higher.
+- Commands on one store wait for each other. Those that only read can run together.
+- A removed file's bytes stay on the disk until the next repack, if others share its pack.
+- A repack needs room for the new pack beside the old ones.
+- The catalog takes about 2 KB for each file, so a store of tiny files reports a negative saving.
+- Adding a damaged file again mends it. A damaged file is never chosen as a base.
+- A repack is refused while any file is damaged, and so is removing a damaged file's base without it.
+- Only the catalog says what's in the packs, and it can't be rebuilt from them. Back up the whole folder.
