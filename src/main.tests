@@ -232,6 +232,42 @@ test "verify names the damage, and its advice mends it" with scenarios {
   })
 }
 
+test "under an older catalog every change is refused, and no pack is lost" with scenarios {
+  later = each("repack", "add square")
+  command = each("favorite nope", "favorite round", "add sloped", "remove round capped", "repack")
+  with_store(() => {
+    _ = ok("add round capped")
+    older = contents_of("store/catalog")
+    _ = ok(later)
+    newer = contents_of("store/catalog")
+    files = store_files()
+
+    write_file("store/catalog", older)
+    message = "the catalog is older than 000003.pack. "
+      + "Put the latest catalog back, or move that pack out of the store's folder"
+    expect_refusal("store {command}", message)
+    expect_refusal("store verify", message)
+    expect store_files() == files and contents_of("store/catalog") == older
+
+    write_file("store/catalog", newer)
+    _ = ok("verify")
+    expect retrieved("capped") == contents_of("capped")
+  })
+}
+
+test "an older catalog can be used again once the newer packs are moved away" with scenarios {
+  with_store(() => {
+    _ = ok("add round")
+    older = contents_of("store/catalog")
+    _ = ok("add square")
+    write_file("store/catalog", older)
+    expect retrieved("round") == contents_of("round")
+    main_host().run_function(() => io.rename("store/000002.pack", "000002.pack"))
+    _ = ok("add capped")
+    expect shape() == "capped<round round"
+  })
+}
+
 test "the report counts what's really on the disk" with scenarios {
   with_store(() => {
     _ = ok("add round square")

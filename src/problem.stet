@@ -8,6 +8,7 @@ pub type Problem =
   | output_in_store
   | damage_found
   | damaged_catalog
+  | stale_catalog(newer_pack: Text)
   | damaged_pack(name: Text)
   | damaged_file(name: Text)
 
@@ -23,6 +24,8 @@ pub Problem is Shown {
       :damage_found =>
         "the store is damaged. Add each damaged file again or remove it, and then repack"
       :damaged_catalog => "the store's catalog is damaged"
+      :stale_catalog(newer_pack) => "the catalog is older than {newer_pack}. "
+        + "Put the latest catalog back, or move that pack out of the store's folder"
       :damaged_pack(name) => "{name} is missing, or its seal is broken"
       :damaged_file(name) => "\"{name}\" is damaged"
     }

@@ -1,7 +1,11 @@
 // A store on disk: a folder with sealed packs, and a catalog of what's in them.
 //
-// A change writes new packs, then replaces the catalog in one step, and only then removes the packs
-// that are no longer used. So wherever it stops, the catalog on disk has all that it needs.
+// A change starts a draft of the next catalog, writes new packs, and renames the draft over the
+// catalog. Only then does it remove the packs that are no longer used. So wherever it stops, the
+// catalog on disk has all that it needs.
+//
+// A pack that's newer than the catalog is only a leftover while that draft is there. Without one,
+// its change was saved, and someone has put an older catalog back.
 import bytes { Bytes }
 import cores
 import file_changes
@@ -45,29 +49,53 @@ pub fn change<E>(folder: Path, work: fn(edit Store) fails E | Problem | io.Error
   before = load(folder)
   clean_up(before)
 
+  draft = io.create_new(draft_path(before), replacing: "{folder}/catalog")
+  io.sync(folder)  // No pack may survive a power cut that the draft doesn't.
   var after = copy before
   work(edit after) catch e {
-    clean_up(before) catch cleanup { Log.line("bottles: couldn't clean up: {cleanup}") }
+    discard_draft(before) catch cleanup { Log.line("bottles: couldn't clean up: {cleanup}") }
     fail e
   }
 
   after.catalog.settle()
-  save(after)
+  draft.add(encode(after))
+  draft.sync()
+  io.rename(draft_path(before), "{folder}/catalog")
   remove_unused_packs(after) catch e {
     Log.line("bottles: the change is saved, but an unused pack is left: {e}")
   }
 }
 
+// A draft is named for the first pack that its change may write, so it can't vouch for older ones.
+fn draft_path(store: Store) -> Path { "{store.folder}/catalog.draft-{store.next_pack}" }
+
 // Removes what a change has left behind if it failed or was killed.
 fn clean_up(store: Store) {
   _ = file_changes.remove_temps(store.folder)
-  remove_unused_packs(store, from: store.next_pack)
+  discard_draft(store)
+  refuse_if_stale(store)
 
   // An older pack may belong to the previous catalog, which a power cut could still bring back if
   // the last change stopped before its sync. Saving again rules that out.
   if not store.catalog.packs().has_all(Set.of(pack.list(store.folder))) {
     save(store)
     remove_unused_packs(store)
+  }
+}
+
+// Undoes a change that began from this catalog and wasn't saved, if there is one.
+fn discard_draft(store: Store) {
+  if not io.exists(draft_path(store)) { return }
+  remove_unused_packs(store, from: store.next_pack)
+  io.sync(store.folder)  // A power cut mustn't bring back a pack without its draft.
+  io.remove(draft_path(store), durable: false)
+}
+
+fn refuse_if_stale(store: Store) {
+  for number in pack.list(store.folder) {
+    if number >= store.next_pack and not io.exists(draft_path(store)) {
+      fail Problem.stale_catalog(pack.file_name(number))
+    }
   }
 }
 
@@ -99,9 +127,11 @@ fn load(folder: Path) -> Store {
   Store { folder, catalog: saved.catalog, next_pack: saved.next_pack }
 }
 
-fn save(store: Store) {
+fn save(store: Store) { io.save("{store.folder}/catalog", encode(store)) }
+
+fn encode(store: Store) -> List<u8> {
   encoded = bytes.encode(Saved { catalog: store.catalog, next_pack: store.next_pack })
-  io.save("{store.folder}/catalog", concat([encoded, sha256.sha256(encoded)]))
+  concat([encoded, sha256.sha256(encoded)])
 }
 
 pub fn Store.entry(self, name: Str) -> read Entry {
@@ -160,6 +190,7 @@ pub fn Store.disk_size(self) -> Int {
 
 // Checks every pack's seal and rebuilds every file, and returns all that's wrong.
 pub fn Store.find_damage(self) -> List<Problem> {
+  refuse_if_stale(self)
   broken = @catalog.packs().keys().sorted().filter(number => not pack.is_intact(@folder, number))
   var damage = broken.map(number => Problem.damaged_pack(pack.file_name(number)))
   names = @catalog.files.keys().sorted()
