@@ -156,4 +156,8 @@ pub fn Catalog.packs(self) -> Set<Size> {
 // The size of all the whole copies and differences.
 pub fn Catalog.stored_size(self) -> Int { @files.map((_, entry) => Int(entry.extent.size)).sum() }
 
+pub spec fn Catalog.needs_pack(self, number: Size) -> Bool {
+  any _, entry in @files { entry.extent.pack == number }
+}
+
 pub spec fn Catalog.design_of(self, name: Str) -> Design? { @files.get(name)?.design }

@@ -268,6 +268,40 @@ test "an older catalog can be used again once the newer packs are moved away" wi
   })
 }
 
+test "unused packs stay while the catalog's own don't hold its files" with scenarios {
+  is_missing = each(true, false)
+  with_store(() => {
+    _ = ok("add round")
+    older = contents_of("store/catalog")
+    old_pack = contents_of("store/000001.pack")
+    _ = ok("repack")
+
+    // A backup that was cut short has the old pack and the new catalog, but not all the new pack.
+    write_file("store/000001.pack", old_pack)
+    write_file("store/000002.pack", contents_of("store/000002.pack")[..1000])
+    if is_missing {
+      main_host().run_function(() => io.remove("store/000002.pack"))
+    }
+
+    expect_refusal("store favorite nope", `"nope" isn't in the store`)
+    _ = ok("favorite round")
+
+    write_file("store/catalog", older)
+    expect retrieved("round") == contents_of("round")
+  })
+}
+
+test "the next change removes a pack that a sound store has no use for" with scenarios {
+  with_store(() => {
+    _ = ok("add round")
+    old_pack = contents_of("store/000001.pack")
+    _ = ok("repack")
+    write_file("store/000001.pack", old_pack)
+    _ = ok("favorite round")
+    expect store_files() == ["000002.pack", "catalog"]
+  })
+}
+
 test "the report counts what's really on the disk" with scenarios {
   with_store(() => {
     _ = ok("add round square")

@@ -45,12 +45,20 @@ pub fn inspect<T: Owned, E>(folder: Path, look: fn(Store) -> T fails E | Problem
 
 // Every command that changes a store goes through here, and takes effect whole or not at all.
 pub fn change<E>(folder: Path, work: fn(edit Store) fails E | Problem | io.Error) {
+  // Apart from leftovers, a pack is only removed once a catalog that doesn't need it is saved.
+  claim before pack.remove(_, removed) {
+    if commit called {
+      last commit(_, _, saved) returned _ and not saved.catalog.needs_pack(removed)
+    } else {
+      last load returned loaded and is_leftover(loaded, removed)
+    }
+  }
+
   _lock = lock(folder, shared: false)
   before = load(folder)
   clean_up(before)
 
-  draft = io.create_new(draft_path(before), replacing: "{folder}/catalog")
-  io.sync(folder)  // No pack may survive a power cut that the draft doesn't.
+  draft = begin_draft(before)
   var after = copy before
   work(edit after) catch e {
     discard_draft(before) catch cleanup { Log.line("bottles: couldn't clean up: {cleanup}") }
@@ -58,10 +66,8 @@ pub fn change<E>(folder: Path, work: fn(edit Store) fails E | Problem | io.Error
   }
 
   after.catalog.settle()
-  draft.add(encode(after))
-  draft.sync()
-  io.rename(draft_path(before), "{folder}/catalog")
-  remove_unused_packs(after) catch e {
+  commit(draft, draft_path(before), after)
+  remove_freed_packs(before, after) catch e {
     Log.line("bottles: the change is saved, but an unused pack is left: {e}")
   }
 }
@@ -69,26 +75,50 @@ pub fn change<E>(folder: Path, work: fn(edit Store) fails E | Problem | io.Error
 // A draft is named for the first pack that its change may write, so it can't vouch for older ones.
 fn draft_path(store: Store) -> Path { "{store.folder}/catalog.draft-{store.next_pack}" }
 
-// Removes what a change has left behind if it failed or was killed.
-fn clean_up(store: Store) {
-  _ = file_changes.remove_temps(store.folder)
-  discard_draft(store)
-  refuse_if_stale(store)
+fn begin_draft(store: Store) -> io.File {
+  draft = io.create_new(draft_path(store), replacing: "{store.folder}/catalog")
+  io.sync(store.folder)  // No pack may survive a power cut that its draft doesn't.
+  draft
+}
 
-  // An older pack may belong to the previous catalog, which a power cut could still bring back if
-  // the last change stopped before its sync. Saving again rules that out.
-  if not store.catalog.packs().has_all(Set.of(pack.list(store.folder))) {
-    save(store)
-    remove_unused_packs(store)
-  }
+fn commit(draft: io.File, path: Path, store: Store) {
+  draft.add(encode(store))
+  draft.sync()
+  io.rename(path, "{store.folder}/catalog")
 }
 
 // Undoes a change that began from this catalog and wasn't saved, if there is one.
 fn discard_draft(store: Store) {
   if not io.exists(draft_path(store)) { return }
-  remove_unused_packs(store, from: store.next_pack)
+  for number in unused_packs(store) {
+    if number >= store.next_pack { pack.remove(store.folder, number) }
+  }
+
   io.sync(store.folder)  // A power cut mustn't bring back a pack without its draft.
   io.remove(draft_path(store), durable: false)
+}
+
+fn remove_freed_packs(before: Store, after: Store) {
+  used_before = before.catalog.packs()
+  for number in unused_packs(after) {
+    if used_before.has(number) or number >= before.next_pack { pack.remove(after.folder, number) }
+  }
+}
+
+// Removes what a change has left behind if it failed or was killed.
+fn clean_up(store: Store) {
+  refuse_if_stale(store)
+  _ = file_changes.remove_temps(store.folder)
+  discard_draft(store)
+
+  // If this catalog's own packs don't hold its files, an unused one may have their only copies.
+  unused = unused_packs(store).filter(number => number < store.next_pack)
+  if unused.is_empty() or not store.find_damage().is_empty() { return }
+
+  // They may belong to the previous catalog, which a power cut could still bring back if the last
+  // change stopped before its sync. Saving again rules that out.
+  save(store)
+  for number in unused { pack.remove(store.folder, number) }
 }
 
 fn refuse_if_stale(store: Store) {
@@ -99,15 +129,26 @@ fn refuse_if_stale(store: Store) {
   }
 }
 
-fn remove_unused_packs(store: Store, from: Size = 0) {
-  claim before pack.remove(_, removed) {
-    every _, entry in store.catalog.files { entry.extent.pack != removed }
+fn unused_packs(store: Store) -> List<Size> {
+  claim if succeeds {
+    every number in result { not store.catalog.needs_pack(number) }
   }
 
   used = store.catalog.packs()
-  for number in pack.list(store.folder) {
-    if number >= from and not used.has(number) { pack.remove(store.folder, number) }
-  }
+  pack.list(store.folder).filter(number => not used.has(number))
+}
+
+// The catalog's word isn't enough to make an unused pack a leftover. A newer pack also needs the
+// draft of an unsaved change, and an older one needs the rest of the store to be found intact.
+spec fn is_leftover(store: Store, number: Size) -> Bool {
+  not store.catalog.needs_pack(number)
+    and if number >= store.next_pack {
+      any io.exists(path) returned true { path == draft_path(store) }
+    } else {
+      any Store.find_damage(checked) returned damage {
+        identical(checked, store) and damage.is_empty()
+      }
+    }
 }
 
 fn lock(folder: Path, shared: Bool) -> io.Lock {
