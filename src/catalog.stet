@@ -101,7 +101,11 @@ pub fn Catalog.remove(edit self, removed: Set<Text>) {
 
 // Makes each depth exact, since the files below one that has moved up are nearer to a root too.
 pub fn Catalog.settle(edit self) {
+  claim @differs_only_in_depths(old self)
+
   for name in @names_by_depth() {
+    invariant @differs_only_in_depths(old self)
+
     entry = @files[name]
     @put(name, Entry { ..entry, depth: @depth_below(entry.base) })
   }
@@ -155,6 +159,15 @@ pub fn Catalog.packs(self) -> Set<Size> {
 
 // The size of all the whole copies and differences.
 pub fn Catalog.stored_size(self) -> Int { @files.map((_, entry) => Int(entry.extent.size)).sum() }
+
+pub spec fn Catalog.differs_only_in_depths(self, other: Catalog) -> Bool {
+  @limits == other.limits and every name: Text {
+    @design_of(name) == other.design_of(name)
+      and if @files.get(name) is some(entry) and other.files.get(name) is some(theirs) {
+        entry.base == theirs.base and entry.extent == theirs.extent
+      }
+  }
+}
 
 pub spec fn Catalog.needs_pack(self, number: Size) -> Bool {
   any _, entry in @files { entry.extent.pack == number }

@@ -64,6 +64,15 @@ pub fn remove(edit store: Store, names: Set<Text>) {
 
 // A file that's too deep for a favorite moves toward a root at once.
 pub fn set_favorite(edit store: Store, name: Str, is_favorite: Bool) {
+  claim if succeeds {
+    (old store.catalog).design_of(name) is some(was)
+      and store.catalog.design_of(name) == Design { ..was, is_favorite }
+  }
+
+  claim every other: Text {
+    other == name or store.catalog.design_of(other) == (old store.catalog).design_of(other)
+  }
+
   entry = store.entry(name)
   design = Design { ..entry.design, is_favorite }
   allowed = store.catalog.limits.allowed_steps(is_favorite)
@@ -71,6 +80,17 @@ pub fn set_favorite(edit store: Store, name: Str, is_favorite: Bool) {
     store.catalog.put(name, Entry { ..entry, design })
   } else {
     place(edit store, name, design, store.get(name), allowed)
+  }
+}
+
+// Whether the named files have been given this mark, and no design has changed in any other way.
+pub spec fn marks_just(names: [Text], is_favorite: Bool, before: Catalog, after: Catalog) -> Bool {
+  every name: Text {
+    if names.has(name) {
+      before.design_of(name) is some(was) and after.design_of(name) == Design { ..was, is_favorite }
+    } else {
+      after.design_of(name) == before.design_of(name)
+    }
   }
 }
 

@@ -1,6 +1,7 @@
 // bottles STORE COMMAND
 import cli
 import io
+import sha256
 import system
 import ./catalog { Limits }
 import ./changes
@@ -52,7 +53,24 @@ Options is cli.Cli { folder as "STORE", command as "COMMAND" }
 Add is cli.Cli { files as "FILE", name as "--as NAME" }
 Get is cli.Cli { out as "-o --out FILE" }
 
+// Each command claims how the catalog that it saves differs from the one that it loaded.
+
 fn add(folder: Path, options: Add) {
+  claim if succeeds { store.commit returned _ }
+  claim before store.commit(_, _, saved) {
+    last store.load returned loaded
+      and saved.catalog.limits == loaded.catalog.limits
+      and every name, entry in loaded.catalog.files {
+        saved.catalog.design_of(name) == entry.design
+      }
+  }
+
+  claim before store.commit(_, _, saved) {
+    every changes.add(_, name, contents) returned _ {
+      saved.catalog.design_of(name)?.digest == sha256.sha256(contents)
+    }
+  }
+
   store.change(folder, (edit opened) => {
     for file in options.files {
       changes.add(edit opened, options.name else own_name(file.text()), io.read(file.path()))
@@ -69,13 +87,50 @@ fn get(folder: Path, name: Str, out: Path?) {
   io.save_or_print(out, write => write(contents))
 }
 
+fn remove(folder: Path, names: [Text]) {
+  claim if succeeds { store.commit returned _ }
+  claim before store.commit(_, _, saved) {
+    last store.load returned loaded
+      and saved.catalog.limits == loaded.catalog.limits
+      and every name: Text {
+        saved.catalog.design_of(name)
+          == if names.has(name) { none } else { loaded.catalog.design_of(name) }
+      }
+  }
+
+  store.change(folder, (edit opened) => changes.remove(edit opened, Set.of(names)))
+}
+
 fn set_favorites(folder: Path, names: [Text], is_favorite: Bool) {
+  claim if succeeds { store.commit returned _ }
+  claim before store.commit(_, _, saved) {
+    last store.load returned loaded
+      and saved.catalog.limits == loaded.catalog.limits
+      and changes.marks_just(names, is_favorite, loaded.catalog, saved.catalog)
+  }
+
   store.change(folder, (edit opened) => {
-    for name in names { changes.set_favorite(edit opened, name, is_favorite) }
+    spec loaded = opened.catalog
+    for done, name in names {
+      invariant changes.marks_just(names[..done], is_favorite, loaded, opened.catalog)
+
+      changes.set_favorite(edit opened, name, is_favorite)
+    }
   })
 }
 
 fn repack_store(folder: Path, options: Repack) {
+  claim if succeeds { store.commit returned _ }
+  claim before store.commit(_, _, saved) {
+    last store.load returned loaded
+      and saved.catalog.limits.steps == (options.max_steps else loaded.catalog.limits.steps)
+      and saved.catalog.limits.favorite_steps
+        == (options.favorite_steps else loaded.catalog.limits.favorite_steps)
+      and every name: Text {
+        saved.catalog.design_of(name) == loaded.catalog.design_of(name)
+      }
+  }
+
   var before = 0, after = 0
   store.change(folder, (edit opened) => {
     limits = Limits {
@@ -106,8 +161,7 @@ fn run(folder: Path, command: Command) {
       store.create(folder, Limits { steps: init.max_steps, favorite_steps: init.favorite_steps })
     :add(options) => add(folder, options)
     :get(name, options) => get(folder, name, options.out?.path())
-    :remove(names) =>
-      store.change(folder, (edit opened) => changes.remove(edit opened, Set.of(names)))
+    :remove(names) => remove(folder, names)
     :favorite(names) => set_favorites(folder, names, true)
     :unfavorite(names) => set_favorites(folder, names, false)
     :repack(options) => repack_store(folder, options)

@@ -54,6 +54,9 @@ pub fn change<E>(folder: Path, work: fn(edit Store) fails E | Problem | io.Error
     }
   }
 
+  // Cleaning up saves only the catalog that was already there.
+  claim before save(saved) { last load returned loaded and identical(saved, loaded) }
+
   _lock = lock(folder, shared: false)
   before = load(folder)
   clean_up(before)
@@ -76,15 +79,28 @@ pub fn change<E>(folder: Path, work: fn(edit Store) fails E | Problem | io.Error
 fn draft_path(store: Store) -> Path { "{store.folder}/catalog.draft-{store.next_pack}" }
 
 fn begin_draft(store: Store) -> io.File {
-  draft = io.create_new(draft_path(store), replacing: "{store.folder}/catalog")
+  draft = io.create_new(draft_path(store), replacing: catalog_path(store.folder))
   io.sync(store.folder)  // No pack may survive a power cut that its draft doesn't.
   draft
 }
 
 fn commit(draft: io.File, path: Path, store: Store) {
-  draft.add(encode(store))
+  // What replaces the catalog has been synced, and reads back as this store's.
+  claim io.File.add.calls.size <= 1
+  claim before io.File.add(file, sealed) {
+    file.name == draft.name
+      and any encode(saved) returned encoded { saved == store.saved() and encoded == sealed }
+  }
+
+  claim before io.rename(_, _, _) {
+    io.File.add returned _ and after io.File.add(_, _) returned _ { io.File.sync returned _ }
+  }
+
+  claim if succeeds { io.rename(path, catalog_path(store.folder), true) returned _ }
+
+  draft.add(encode(store.saved()))
   draft.sync()
-  io.rename(path, "{store.folder}/catalog")
+  io.rename(path, catalog_path(store.folder))
 }
 
 // Undoes a change that began from this catalog and wasn't saved, if there is one.
@@ -157,22 +173,49 @@ fn lock(folder: Path, shared: Bool) -> io.Lock {
   }
 }
 
+fn catalog_path(folder: Path) -> Path { "{folder}/catalog" }
+
 fn load(folder: Path) -> Store {
-  sealed = io.read("{folder}/catalog") catch io.Error { reason: :missing, .. } {
+  claim if succeeds {
+    result.folder == folder and any io.read(path, _) returned sealed {
+      path == catalog_path(folder) and decode(sealed) == result.saved()
+    }
+  }
+
+  sealed = io.read(catalog_path(folder)) catch io.Error { reason: :missing, .. } {
     fail Problem.not_a_store(folder.display())
   }
 
-  end = Size.of(sealed.size - seal_size) else fail Problem.damaged_catalog
-  if sha256.sha256(sealed[..end]) != sealed[end..] { fail Problem.damaged_catalog }
-  saved = bytes.try_decode<Saved>(sealed[..end]) else fail Problem.damaged_catalog
+  saved = decode(sealed) else fail Problem.damaged_catalog
   Store { folder, catalog: saved.catalog, next_pack: saved.next_pack }
 }
 
-fn save(store: Store) { io.save("{store.folder}/catalog", encode(store)) }
+fn save(store: Store) {
+  claim before io.save(path, sealed, _) {
+    path == catalog_path(store.folder) and decode(sealed) == store.saved()
+  }
 
-fn encode(store: Store) -> List<u8> {
-  encoded = bytes.encode(Saved { catalog: store.catalog, next_pack: store.next_pack })
+  io.save(catalog_path(store.folder), encode(store.saved()))
+}
+
+fn Store.saved(self) -> Saved {
+  claim identical(result.catalog, @catalog) and result.next_pack == @next_pack
+
+  Saved { catalog: @catalog, next_pack: @next_pack }
+}
+
+fn encode(saved: Saved) -> List<u8> {
+  claim decode(result) == saved
+
+  encoded = bytes.encode(saved)
   concat([encoded, sha256.sha256(encoded)])
+}
+
+// Returns none if the seal is broken, or the catalog breaks one of its rules.
+fn decode(sealed: [u8]) -> Saved? {
+  end = try Size.of(sealed.size - seal_size)
+  if sha256.sha256(sealed[..end]) != sealed[end..] { return none }
+  bytes.try_decode<Saved>(sealed[..end])
 }
 
 pub fn Store.entry(self, name: Str) -> read Entry {

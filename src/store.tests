@@ -66,10 +66,12 @@ fn Model.run(edit self, action: Action) {
 fn Model.check(self) {
   store = load("store")
   entries = store.catalog.files
+  expect store.catalog.limits == @limits
   expect entries.keys().sorted() == @files.keys().sorted()
   expect Set.of(pack.list("store")) == Set.of(entries.map((_, entry) => entry.extent.pack))
   for name, file in @files {
     expect store.get(name) == file.contents
+    expect entries[name].design.is_favorite == file.is_favorite
     var steps = 0, entry = entries[name]
     while entry.base is some(base) {
       steps += 1
