@@ -1,14 +1,36 @@
 // bottles STORE COMMAND
 import cli
+import file_changes
 import io
 import sha256
 import system
 import ./catalog { Limits }
 import ./changes
+import ./pack
 import ./problem { Problem }
 import ./repack
 import ./report { report }
 import ./store
+
+// Nothing can write or delete a file by going around these, and the claims on them.
+claim never uses files except [
+  files.read,
+  io.lock,
+  io.make_folders,
+  io.sync,
+  io.save_or_print,
+  file_changes.remove_temps,
+  pack.write,
+  pack.Writer.append,
+  pack.remove,
+  store.begin_draft,
+  store.commit,
+  store.discard_draft,
+  store.save,
+]
+
+claim never uses pack.remove except [store.change]
+claim never uses store.save except [store.create, store.change]
 
 // Stores large, similar files as differences from one another.
 data Options {

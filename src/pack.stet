@@ -1,5 +1,6 @@
 // Sealed packs. A pack is a header, then whole copies and differences end to end, and last its
 // seal, which is the SHA-256 of all that. It appears whole or not at all, and is never edited.
+import file_changes
 import io
 import sha256 { Sha256 }
 import ./catalog { Extent }
@@ -18,29 +19,37 @@ fn number_of(name: Str) -> Size? {
 
 fn path(folder: Path, number: Size) -> Path { "{folder}/{file_name(number)}" }
 
-// Writes a pack from what `fill` appends, and returns its result. Each append says where its bytes
-// went.
-pub fn write<T: Owned, E>(
-  folder: Path,
-  number: Size,
-  fill: fn(fn([u8]) -> Extent fails io.Error) -> T fails E | io.Error,
-) -> T {
-  var filled: T? = none
-  io.save_with(path(folder, number), add => {
-    var seal = Sha256.new()
-    add(header)
-    seal.add(header)
-    filled = fill(payload => {
-      extent = Extent { pack: number, offset: seal.size(), size: payload.size }
-      add(payload)
-      seal.add(payload)
-      extent
-    })
+// A pack that's being written.
+pub unique type Writer { number: Size, out: file_changes.Writer, seal: Sha256 }
 
-    add(seal.digest())
+// Writes a new pack from what `fill` appends.
+pub fn write<E>(folder: Path, number: Size, fill: fn(edit Writer) fails E | io.Error) {
+  // A sealed pack is never written over.
+  claim before file_changes.save_by_writer(target, _, _) { last io.exists(target) returned false }
+
+  target = path(folder, number)
+  if io.exists(target) { fail io.error(target, :exists) }
+  file_changes.save_by_writer(target, (edit out) => {
+    var writer = Writer { number, out: out.take(), seal: Sha256.new() }
+    _ = writer.append(header)
+    fill(edit writer)
+    writer.out.add(writer.seal.digest())
+    out = writer.out.take()
   })
+}
 
-  filled else panic("a pack that's saved has been filled")
+// Returns where the bytes went.
+pub fn Writer.append(edit self, payload: [u8]) -> Extent {
+  claim file_changes.Writer.add.calls.size <= 1
+  claim if succeeds {
+    file_changes.Writer.add(_, payload) returned _
+      and result == Extent { pack: @number, offset: old @out.position(), size: payload.size }
+  }
+
+  extent = Extent { pack: @number, offset: @out.position(), size: payload.size }
+  @out.add(payload)
+  @seal.add(payload)
+  extent
 }
 
 // Returns none if the pack is missing or too short.

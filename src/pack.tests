@@ -5,7 +5,7 @@ with Fs, Disk, FileInfo, FileControl = FakeDisk.new()
 fn write_parts(parts: [List<u8>]) -> List<Extent> {
   io.make_folders("store")
   var extents = List<Extent>()
-  write("store", 7, append => for part in parts { extents.push(append(part)) })
+  write("store", 7, (edit writer) => for part in parts { extents.push(writer.append(part)) })
   extents
 }
 
@@ -21,6 +21,22 @@ test "changing any byte, or cutting the pack there, breaks its seal" {
   if each(true, false) { contents[at] ^= 1 } else { contents.truncate(at) }
   io.save("store/000007.pack", contents)
   expect not is_intact("store", 7)
+}
+
+test "a sealed pack can't be written over" {
+  extent = write_parts([[1, 2, 3]])[0]
+  expect write_parts([[4, 5, 6]]) fails io.Error { reason: :exists, .. }
+  expect read("store", extent) == [1, 2, 3]
+}
+
+test "a pack whose filling fails leaves nothing behind" {
+  io.make_folders("store")
+  expect write("store", 7, (edit writer) => {
+    _ = writer.append("a cap")
+    fail io.error("round.obj", :missing)
+  }) fails io.Error { reason: :missing, .. }
+
+  expect io.list_names("store").is_empty()
 }
 
 test "nothing is read from past a pack's end, or from one that's gone" {

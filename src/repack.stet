@@ -1,8 +1,8 @@
 // Arranges all of a store's files afresh, and writes them into one new pack.
 import cores
-import io
-import ./catalog { Catalog, Entry, Extent, Limits }
+import ./catalog { Catalog, Entry, Limits }
 import ./differ { Differ }
+import ./pack
 import ./plan { Choice, Placement }
 import ./sketch { Sketch }
 import ./store { Store }
@@ -23,7 +23,9 @@ pub fn repack(edit store: Store, limits: Limits) {
   links = links_in_order(names, placements)
 
   source = copy store
-  store.catalog = store.write_pack(append => pack_files(source, links, limits, append))
+  store.write_pack((edit writer, edit catalog) => {
+    catalog = pack_files(source, links, limits, edit writer)
+  })
 }
 
 // Favorites rank first, since they'll be near a root. The digests shuffle the rest.
@@ -108,12 +110,7 @@ fn links_in_order(names: [Text], placements: [Placement]) -> List<Link> {
 }
 
 // Appends each file to the new pack, and returns the catalog of it.
-fn pack_files(
-  store: Store,
-  links: [Link],
-  limits: Limits,
-  append: fn([u8]) -> Extent fails io.Error,
-) -> Catalog {
+fn pack_files(store: Store, links: [Link], limits: Limits, edit writer: pack.Writer) -> Catalog {
   claim if succeeds {
     result.limits == limits
       and (every name, entry in result.files { store.catalog.design_of(name) == entry.design })
@@ -130,7 +127,7 @@ fn pack_files(
     packed.put(link.name, Entry {
       design: store.catalog.files[link.name].design,
       base: link.base,
-      extent: append(batch[done % batch_size]),
+      extent: writer.append(batch[done % batch_size]),
       depth: packed.depth_below(link.base),
     })
   }

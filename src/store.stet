@@ -248,18 +248,17 @@ pub fn Store.get_if_intact(self, name: Str) -> List<u8>? {
 }
 
 // Writes a new pack, which is kept if the catalog refers to it when the change ends.
-pub fn Store.write_pack<T: Owned, E>(
-  edit self,
-  fill: fn(fn([u8]) -> Extent fails io.Error) -> T fails E | io.Error,
-) -> T {
+pub fn Store.write_pack<E>(edit self, fill: fn(edit pack.Writer, edit Catalog) fails E | io.Error) {
   @next_pack += 1
-  pack.write(@folder, @next_pack - 1, fill)
+  pack.write(@folder, @next_pack - 1, (edit writer) => fill(edit writer, edit @catalog))
 }
 
 // Stores one file in a pack of its own. The payload is its difference from the base, if it has one.
 pub fn Store.put(edit self, name: Str, design: Design, base: Text?, payload: [u8]) {
-  extent = @write_pack(append => append(payload))
-  @catalog.put(name, Entry { design, base, extent, depth: @catalog.depth_below(base) })
+  @write_pack((edit writer, edit catalog) => {
+    extent = writer.append(payload)
+    catalog.put(name, Entry { design, base, extent, depth: catalog.depth_below(base) })
+  })
 }
 
 // The space that the catalog and its packs take.
