@@ -1,5 +1,6 @@
 // The list of a store's files, and the trees that they form.
 import bytes { Bytes }
+import sha256
 import ./sketch { Sketch }
 
 pub type Digest = [u8; 32]
@@ -13,6 +14,10 @@ pub fn Limits.allowed_steps(self, is_favorite: Bool) -> Size {
 
 // What's known about a file, however it's stored.
 pub data Design { size: Size, digest: Digest, sketch: Sketch, is_favorite: Bool }
+
+pub spec fn Design.describes(self, contents: [u8]) -> Bool {
+  contents.size == @size and sha256.sha256(contents) == @digest
+}
 
 // A run of bytes in a pack.
 pub data Extent { pack: Size, offset: Size, size: Size }
@@ -64,7 +69,8 @@ pub fn Catalog.accepts(self, name: Str, entry: Entry) -> Bool {
 }
 
 pub fn Catalog.put(edit self, name: Str, take entry: Entry) {
-  require @accepts(name, entry)
+  proved require @accepts(name, entry)
+  require @accepts(name, entry)  // A build that skips the proofs still can't save a bad entry.
   claim @files.get(name) == old entry
   claim every other: Text {
     other == name or @files.get(other) == (old @files).get(other)
@@ -159,6 +165,24 @@ pub fn Catalog.packs(self) -> Set<Size> {
 
 // The size of all the whole copies and differences.
 pub fn Catalog.stored_size(self) -> Int { @files.map((_, entry) => Int(entry.extent.size)).sum() }
+
+// Whether a file may go this deep, given its limit and the files that may be based on it.
+pub spec fn Catalog.allows_depth(self, name: Str, design: Design, depth: Int) -> Bool {
+  depth <= @limits.allowed_steps(design.is_favorite)
+    and if @files.get(name) is some(present) {
+      depth <= present.depth and design.digest == present.design.digest
+    }
+}
+
+// Whether a file may be stored in this many bytes, whole or as a difference from this base.
+pub spec fn Catalog.allows(self, name: Str, design: Design, base: Text?, size: Int) -> Bool {
+  match base {
+    none => size == design.size and @allows_depth(name, design, 0)
+    some(base_name) => size < design.size
+      and @files.get(base_name) is some(entry)
+      and @allows_depth(name, design, entry.depth + 1)
+  }
+}
 
 pub spec fn Catalog.differs_only_in_depths(self, other: Catalog) -> Bool {
   @limits == other.limits and every name: Text {

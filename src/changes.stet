@@ -23,7 +23,10 @@ pub fn add(edit store: Store, name: Str, contents: [u8]) {
 
   digest = sha256.sha256(contents)
   if store.catalog.files.get(name) is some(present) {
-    if present.design.digest != digest { fail Problem.name_taken(name) }
+    if present.design.digest != digest or present.design.size != contents.size {
+      fail Problem.name_taken(name)
+    }
+
     if store.get_if_intact(name) is none { store.put(name, present.design, none, contents) }
     return
   }
@@ -103,6 +106,8 @@ fn place(
   max_depth: Size,
   leaving: Set<Text> = Set(),
 ) {
+  proved require design.describes(contents)
+  proved require store.catalog.allows_depth(name, design, max_depth)
   claim if succeeds {
     store.catalog.files.get(name) is some(entry)
       and entry.design == design
@@ -117,6 +122,11 @@ fn place(
   differences = cores.map(candidates, base => measure(store, base, contents))
   var best: (Text, List<u8>)? = none, best_size = contents.size
   for index, measured in take differences {
+    invariant best_size <= contents.size
+    invariant if best is some((base, smallest)) {
+      candidates.has(base) and smallest.size < contents.size
+    }
+
     if take measured is some(difference) and difference.size < best_size {
       best_size = difference.size
       best = (candidates[index], difference)
@@ -135,7 +145,9 @@ fn candidate_bases(
   max_depth: Size,
   leaving: Set<Text>,
 ) -> List<Text> {
-  claim every name in result { not leaving.has(name) }
+  claim every name in result {
+    catalog.files.get(name) is some(entry) and entry.depth < max_depth and not leaving.has(name)
+  }
 
   names = catalog.files.keys()
     .filter(name => catalog.files[name].depth < max_depth and not leaving.has(name))

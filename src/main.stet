@@ -32,6 +32,9 @@ claim never uses files except [
 claim never uses pack.remove except [store.change]
 claim never uses store.save except [store.create, store.change]
 
+// A sealed pack is never written over.
+claim before file_changes.save_by_writer(path, _, _) { last io.exists(path) returned false }
+
 // Stores large, similar files as differences from one another.
 data Options {
   folder: cli.File,  // the store's folder

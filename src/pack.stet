@@ -24,9 +24,6 @@ pub unique type Writer { number: Size, out: file_changes.Writer, seal: Sha256 }
 
 // Writes a new pack from what `fill` appends.
 pub fn write<E>(folder: Path, number: Size, fill: fn(edit Writer) fails E | io.Error) {
-  // A sealed pack is never written over.
-  claim before file_changes.save_by_writer(target, _, _) { last io.exists(target) returned false }
-
   target = path(folder, number)
   if io.exists(target) { fail io.error(target, :exists) }
   file_changes.save_by_writer(target, (edit out) => {

@@ -1,11 +1,11 @@
 // Arranges all of a store's files afresh, and writes them into one new pack.
 import cores
-import ./catalog { Catalog, Entry, Limits }
+import ./catalog { Catalog, Limits }
 import ./differ { Differ }
 import ./pack
 import ./plan { Choice, Placement }
 import ./sketch { Sketch }
-import ./store { Store }
+import ./store { Store, append_file }
 
 // How many of a file's nearest relatives are always measured.
 const nearest_count = 3
@@ -23,14 +23,16 @@ pub fn repack(edit store: Store, limits: Limits) {
   links = links_in_order(names, placements)
 
   source = copy store
-  store.write_pack((edit writer, edit catalog) => {
-    catalog = pack_files(source, links, limits, edit writer)
+  number = store.new_pack_number()
+  pack.write(source.folder, number, (edit writer) => {
+    store.catalog = pack_files(source, links, limits, edit writer)
   })
 }
 
 // Favorites rank first, since they'll be near a root. The digests shuffle the rest.
 fn names_by_rank(catalog: Catalog) -> List<Text> {
   claim every name: Text { result.has(name) == catalog.files.has(name) }
+  claim result.all_distinct(name => name)
 
   catalog.files.keys().sorted().sorted_by(name => {
     design = catalog.files[name].design
@@ -75,6 +77,13 @@ fn choose_trials(catalog: Catalog, names: [Text]) -> List<Trial> {
 
 // Keeps only the differences' sizes, since there are too many to hold in memory.
 fn measure(store: Store, names: [Text], limits: Limits) -> List<plan.File> {
+  claim if succeeds {
+    result.size == names.size and every i, name in names {
+      store.catalog.design_of(name) is some(design)
+        and result[i].allowed_steps == limits.allowed_steps(design.is_favorite)
+    }
+  }
+
   trials = choose_trials(store.catalog, names)
   sizes = cores.map(trials, trial => {
     base = store.get(names[trial.base])
@@ -97,20 +106,54 @@ fn measure(store: Store, names: [Text], limits: Limits) -> List<plan.File> {
   files
 }
 
-data Link { name: Text, base: Text? }
+// A file's place in the new trees, at most `level` steps from a root.
+data Link { name: Text, base: Text?, level: Size }
 
 // A base has to be in the new catalog before its dependents.
 fn links_in_order(names: [Text], placements: [Placement]) -> List<Link> {
   require placements.size == names.size
+  proved require names.all_distinct(name => name)
+  proved require every placed in placements {
+    if placed.choice is some(choice) {
+      placements.get(choice.base) is some(base) and base.level < placed.level
+    }
+  }
+
   claim every name in names { result.any(link => link.name == name) }
+  claim every link in result {
+    any file, name in names { link.name == name and link.level == placements[file].level }
+  }
+
+  claim are_in_order(result)
 
   placements.sorted_indexes((a, b) => a.level < b.level).map(file => {
-    Link { name: names[file], base: placements[file].choice.map(choice => names[choice.base]) }
+    placed = placements[file]
+    Link {
+      name: names[file],
+      base: placed.choice.map(choice => names[choice.base]),
+      level: placed.level,
+    }
   })
+}
+
+// Whether each file comes once, and after its base, which is on a lower level.
+spec fn are_in_order(links: [Link]) -> Bool {
+  every i, link in links {
+    (every j in 0..i { links[j].name != link.name })
+      and if link.base is some(base) {
+        any j in 0..i { links[j].name == base and links[j].level < link.level }
+      }
+  }
 }
 
 // Appends each file to the new pack, and returns the catalog of it.
 fn pack_files(store: Store, links: [Link], limits: Limits, edit writer: pack.Writer) -> Catalog {
+  proved require are_in_order(links)
+  proved require every link in links {
+    store.catalog.design_of(link.name) is some(design)
+      and link.level <= limits.allowed_steps(design.is_favorite)
+  }
+
   claim if succeeds {
     result.limits == limits
       and (every name, entry in result.files { store.catalog.design_of(name) == entry.design })
@@ -118,25 +161,58 @@ fn pack_files(store: Store, links: [Link], limits: Limits, edit writer: pack.Wri
   }
 
   batch_size = cores.count()
-  var packed = Catalog(limits), batch = List<List<u8>>()
+  var packed = Catalog(limits), batch = List<Payload>(), batch_start = 0
   for done, link in links {
-    if done % batch_size == 0 {
-      batch = cores.map(links[done..].first_items(batch_size), next => payload(store, next))
+    invariant packed.limits == limits
+    invariant every name, entry in packed.files { store.catalog.design_of(name) == entry.design }
+    invariant every i in 0..done {
+      packed.files.get(links[i].name) is some(entry) and entry.depth <= links[i].level
     }
 
-    packed.put(link.name, Entry {
-      design: store.catalog.files[link.name].design,
-      base: link.base,
-      extent: writer.append(batch[done % batch_size]),
-      depth: packed.depth_below(link.base),
-    })
+    invariant every i in done..links.size { not packed.files.has(links[i].name) }
+    invariant 0 <= batch_start <= done <= batch_start + batch.size <= links.size
+    invariant every i, made in batch { made.is_for(links[batch_start + i], store.catalog) }
+
+    if done == batch_start + batch.size {
+      batch = cores.map(links[done..].first_items(batch_size), next => payload(store, next))
+      batch_start = done
+    }
+
+    made = batch[done - batch_start]
+    prove made.is_for(link, store.catalog)
+    prove if link.base is some(name) {
+      packed.files.get(name) is some(base) and base.depth < link.level
+    }
+
+    prove packed.depth_below(made.base) <= link.level
+    design = store.catalog.files[link.name].design
+    append_file(edit writer, edit packed, link.name, design, made.base, made.bytes)
   }
 
   packed
 }
 
-fn payload(store: Store, link: Link) -> List<u8> {
+// A difference from the base, or a whole copy if there's none.
+data Payload { base: Text?, bytes: List<u8> }
+
+fn payload(store: Store, link: Link) -> Payload {
+  claim if succeeds { result.is_for(link, store.catalog) }
+
   contents = store.get(link.name)
-  base = link.base else return contents
-  Differ(store.get(base)).difference(contents)
+  if link.base is some(base) {
+    // The plan measured this difference on an earlier read, but it's this one that's stored.
+    difference = Differ(store.get(base)).difference(contents)
+    if difference.size < contents.size { return Payload { base, bytes: difference } }
+  }
+
+  Payload { base: none, bytes: contents }
+}
+
+spec fn Payload.is_for(self, link: Link, catalog: Catalog) -> Bool {
+  catalog.design_of(link.name) is some(design)
+    and if @base is none {
+      @bytes.size == design.size
+    } else {
+      @base == link.base and @bytes.size < design.size
+    }
 }

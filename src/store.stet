@@ -225,7 +225,7 @@ pub fn Store.entry(self, name: Str) -> read Entry {
 // Rebuilds a file from the whole copy at its root.
 pub fn Store.get(self, name: Str) -> List<u8> {
   claim if succeeds {
-    @catalog.files.get(name) is some(entry) and sha256.sha256(result) == entry.design.digest
+    @catalog.files.get(name) is some(entry) and entry.design.describes(result)
   }
 
   digest = @entry(name).design.digest
@@ -247,18 +247,56 @@ pub fn Store.get_if_intact(self, name: Str) -> List<u8>? {
   @get(name) catch Problem(:damaged_file(_)) { return none }
 }
 
-// Writes a new pack, which is kept if the catalog refers to it when the change ends.
-pub fn Store.write_pack<E>(edit self, fill: fn(edit pack.Writer, edit Catalog) fails E | io.Error) {
+// A pack that's written with this number is kept if the catalog refers to it when the change ends.
+pub fn Store.new_pack_number(edit self) -> Size {
   @next_pack += 1
-  pack.write(@folder, @next_pack - 1, (edit writer) => fill(edit writer, edit @catalog))
+  @next_pack - 1
 }
 
 // Stores one file in a pack of its own. The payload is its difference from the base, if it has one.
 pub fn Store.put(edit self, name: Str, design: Design, base: Text?, payload: [u8]) {
-  @write_pack((edit writer, edit catalog) => {
-    extent = writer.append(payload)
-    catalog.put(name, Entry { design, base, extent, depth: catalog.depth_below(base) })
+  proved require @catalog.allows(name, design, base, payload.size)
+  claim if succeeds {
+    @catalog.files.get(name) is some(entry) and entry.design == design and entry.base == base
+  }
+
+  claim @catalog.design_of(name) == design
+    or @catalog.design_of(name) == (old @catalog).design_of(name)
+  claim every other: Text {
+    other == name or @catalog.files.get(other) == (old @catalog.files).get(other)
+  }
+
+  number = @new_pack_number()
+  pack.write(@folder, number, (edit writer) => {
+    append_file(edit writer, edit @catalog, name, design, base, payload)
   })
+}
+
+// Appends a file's payload to a pack, and lists it in the catalog.
+pub fn append_file(
+  edit writer: pack.Writer,
+  edit catalog: Catalog,
+  name: Str,
+  design: Design,
+  base: Text?,
+  payload: [u8],
+) {
+  proved require catalog.allows(name, design, base, payload.size)
+  claim if succeeds {
+    catalog.files.get(name) is some(entry)
+      and entry.design == design
+      and entry.base == base
+      and entry.depth == (old catalog).depth_below(base)
+  } else {
+    identical(catalog, old catalog)
+  }
+
+  claim every other: Text {
+    other == name or catalog.files.get(other) == (old catalog.files).get(other)
+  }
+
+  extent = writer.append(payload)
+  catalog.put(name, Entry { design, base, extent, depth: catalog.depth_below(base) })
 }
 
 // The space that the catalog and its packs take.
