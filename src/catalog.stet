@@ -1,6 +1,7 @@
 // The list of a store's files, and the trees that they form.
 import bytes { Bytes }
 import sha256
+import ./delta
 import ./sketch { Sketch }
 
 pub type Digest = [u8; 32]
@@ -77,6 +78,17 @@ pub fn Catalog.put(edit self, name: Str, take entry: Entry) {
   }
 
   @files[name] = entry
+}
+
+// Changes a file's mark, and leaves it where it's stored.
+pub fn Catalog.mark(edit self, name: Str, is_favorite: Bool) {
+  proved require @files.get(name) is some(entry)
+    and entry.depth <= @limits.allowed_steps(is_favorite)
+  claim @files[name].base == (old @files)[name].base
+    and @files[name].extent == (old @files)[name].extent
+
+  entry = @files[name]
+  @put(name, Entry { ..entry, design: Design { ..entry.design, is_favorite } })
 }
 
 // Returns the files that would be left without a base if these were removed, shallowest first.
@@ -181,6 +193,26 @@ pub spec fn Catalog.allows(self, name: Str, design: Design, base: Text?, size: I
     some(base_name) => size < design.size
       and @files.get(base_name) is some(entry)
       and @allows_depth(name, design, entry.depth + 1)
+  }
+}
+
+// Whether a payload stands for this design. Either it's a whole copy, or it rebuilds one from
+// contents that have the size and the checksum of the named base.
+pub spec fn Catalog.rebuilds(self, design: Design, base: Text?, payload: [u8]) -> Bool {
+  match base {
+    none => design.describes(payload)
+    some(name) =>
+      @design_of(name) is some(base_design) and is_difference(payload, base_design, design)
+  }
+}
+
+pub spec fn is_difference(payload: [u8], base: Design, target: Design) -> Bool {
+  opaque
+
+  any from: List<u8> {
+    any to: List<u8> {
+      base.describes(from) and target.describes(to) and delta.meaning(from, payload) == to
+    }
   }
 }
 

@@ -3,6 +3,7 @@ import cores
 import sha256
 import ./catalog { Catalog, Design, Entry, is_orphan }
 import ./differ { Differ }
+import ./pack
 import ./problem { Problem }
 import ./sketch { Sketch }
 import ./store { Store }
@@ -45,6 +46,8 @@ pub fn remove(edit store: Store, names: Set<Text>) {
     }
   }
 
+  claim if succeeds { pack.write never failed }
+
   for name in names { _ = store.entry(name) }
 
   // An orphan goes no deeper, so the files below it stay within their limits as they are.
@@ -58,8 +61,18 @@ pub fn remove(edit store: Store, names: Set<Text>) {
       store.catalog.design_of(name) == (old store.catalog).design_of(name)
     }
 
+    invariant pack.write never failed
+
+    prove every name, entry in store.catalog.files {
+      if name != orphan and is_orphan(name, entry, names) { orphans[done + 1..].has(name) }
+    }
+
+    spec earlier = store.catalog.files
     entry = store.entry(orphan)
     place(edit store, orphan, entry.design, store.get(orphan), entry.depth, leaving: names)
+    prove every name, now in store.catalog.files {
+      if is_orphan(name, now, names) { name != orphan and earlier.get(name) == now }
+    }
   }
 
   store.catalog.remove(names)
@@ -77,12 +90,11 @@ pub fn set_favorite(edit store: Store, name: Str, is_favorite: Bool) {
   }
 
   entry = store.entry(name)
-  design = Design { ..entry.design, is_favorite }
   allowed = store.catalog.limits.allowed_steps(is_favorite)
   if entry.depth <= allowed {
-    store.catalog.put(name, Entry { ..entry, design })
+    store.catalog.mark(name, is_favorite)
   } else {
-    place(edit store, name, design, store.get(name), allowed)
+    place(edit store, name, Design { ..entry.design, is_favorite }, store.get(name), allowed)
   }
 }
 
@@ -114,17 +126,46 @@ fn place(
       and not is_orphan(name, entry, leaving)
   }
 
+  claim if succeeds { pack.write never failed }
+
   claim every other: Text {
     other == name or store.catalog.files.get(other) == (old store.catalog.files).get(other)
   }
 
   candidates = candidate_bases(store.catalog, design.sketch, max_depth, leaving)
+  match smallest_difference(store, candidates, design, contents) {
+    some((base, difference)) => store.put(name, design, base, difference)
+    none => store.put(name, design, none, contents)
+  }
+}
+
+// Returns the best base and the difference from it, or none if no difference beats the whole file.
+fn smallest_difference(
+  store: Store,
+  candidates: [Text],
+  design: Design,
+  contents: [u8],
+) -> (Text, List<u8>)? {
+  proved require design.describes(contents)
+  claim if succeeds and result is some((base, difference)) {
+    candidates.has(base)
+      and difference.size < design.size
+      and store.catalog.rebuilds(design, base, difference)
+  }
+
   differences = cores.map(candidates, base => measure(store, base, contents))
-  var best: (Text, List<u8>)? = none, best_size = contents.size
+  spec all = differences
+  prove every i, measured in all {
+    if measured is some(difference) { store.catalog.rebuilds(design, candidates[i], difference) }
+  }
+
+  var best: (Text, List<u8>)? = none, best_size = design.size
   for index, measured in take differences {
-    invariant best_size <= contents.size
+    invariant best_size <= design.size
     invariant if best is some((base, smallest)) {
-      candidates.has(base) and smallest.size < contents.size
+      candidates.has(base)
+        and smallest.size < design.size
+        and store.catalog.rebuilds(design, base, smallest)
     }
 
     if take measured is some(difference) and difference.size < best_size {
@@ -133,10 +174,7 @@ fn place(
     }
   }
 
-  match best {
-    some((base, difference)) => store.put(name, design, base, difference)
-    none => store.put(name, design, none, contents)
-  }
+  best
 }
 
 fn candidate_bases(
@@ -157,6 +195,12 @@ fn candidate_bases(
 
 // Returns none if the base is damaged, since that shouldn't stop another file from being saved.
 fn measure(store: Store, base: Str, contents: [u8]) -> List<u8>? {
+  claim every design: Design {
+    if succeeds and result is some(difference) and design.describes(contents) {
+      store.catalog.rebuilds(design, base, difference)
+    }
+  }
+
   base_contents = store.get_if_intact(base) else {
     Log.line("bottles: {base} is damaged, so it isn't used as a base")
     return none

@@ -33,6 +33,7 @@ pub fn Differ.new(base: [u8]) -> Differ {
 // Returns a difference that rebuilds the target from the base.
 pub fn Differ.difference(self, target: [u8]) -> List<u8> {
   claim delta.apply(@base, result, target.size) == target
+  claim delta.meaning(@base, result) == target
 
   matches = @matches(target)
   proof delta.encoding_means_target(matches, @base, target, 0)

@@ -4,7 +4,7 @@ import file_changes
 import io
 import sha256
 import system
-import ./catalog { Limits }
+import ./catalog { Catalog, Limits }
 import ./changes
 import ./pack
 import ./problem { Problem }
@@ -32,8 +32,14 @@ claim never uses files except [
 claim never uses pack.remove except [store.change]
 claim never uses store.save except [store.create, store.change]
 
-// A sealed pack is never written over.
-claim before file_changes.save_by_writer(path, _, _) { last io.exists(path) returned false }
+// A new pack is synced, and is never written over a sealed one.
+claim before file_changes.save_by_writer(path, is_durable, _) {
+  is_durable and last io.exists(path) returned false
+}
+
+// An entry only gets its base and its extent from `append_file`, whose callers prove that those
+// bytes rebuild the file.
+claim never uses Catalog.put except [store.append_file, Catalog.mark, Catalog.settle]
 
 // Stores large, similar files as differences from one another.
 data Options {
@@ -81,7 +87,7 @@ Get is cli.Cli { out as "-o --out FILE" }
 // Each command claims how the catalog that it saves differs from the one that it loaded.
 
 fn add(folder: Path, options: Add) {
-  claim if succeeds { store.commit returned _ }
+  claim if succeeds { store.commit returned _ and pack.write never failed }
   claim before store.commit(_, _, saved) {
     last store.load returned loaded
       and saved.catalog.limits == loaded.catalog.limits
@@ -113,7 +119,7 @@ fn get(folder: Path, name: Str, out: Path?) {
 }
 
 fn remove(folder: Path, names: [Text]) {
-  claim if succeeds { store.commit returned _ }
+  claim if succeeds { store.commit returned _ and pack.write never failed }
   claim before store.commit(_, _, saved) {
     last store.load returned loaded
       and saved.catalog.limits == loaded.catalog.limits
@@ -127,7 +133,7 @@ fn remove(folder: Path, names: [Text]) {
 }
 
 fn set_favorites(folder: Path, names: [Text], is_favorite: Bool) {
-  claim if succeeds { store.commit returned _ }
+  claim if succeeds { store.commit returned _ and pack.write never failed }
   claim before store.commit(_, _, saved) {
     last store.load returned loaded
       and saved.catalog.limits == loaded.catalog.limits
@@ -145,7 +151,7 @@ fn set_favorites(folder: Path, names: [Text], is_favorite: Bool) {
 }
 
 fn repack_store(folder: Path, options: Repack) {
-  claim if succeeds { store.commit returned _ }
+  claim if succeeds { store.commit returned _ and pack.write never failed }
   claim before store.commit(_, _, saved) {
     last store.load returned loaded
       and saved.catalog.limits.steps == (options.max_steps else loaded.catalog.limits.steps)

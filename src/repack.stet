@@ -210,6 +210,7 @@ fn payload(store: Store, link: Link) -> Payload {
 
 spec fn Payload.is_for(self, link: Link, catalog: Catalog) -> Bool {
   catalog.design_of(link.name) is some(design)
+    and catalog.rebuilds(design, @base, @bytes)
     and if @base is none {
       @bytes.size == design.size
     } else {

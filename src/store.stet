@@ -256,6 +256,7 @@ pub fn Store.new_pack_number(edit self) -> Size {
 // Stores one file in a pack of its own. The payload is its difference from the base, if it has one.
 pub fn Store.put(edit self, name: Str, design: Design, base: Text?, payload: [u8]) {
   proved require @catalog.allows(name, design, base, payload.size)
+  proved require @catalog.rebuilds(design, base, payload)
   claim if succeeds {
     @catalog.files.get(name) is some(entry) and entry.design == design and entry.base == base
   }
@@ -282,11 +283,14 @@ pub fn append_file(
   payload: [u8],
 ) {
   proved require catalog.allows(name, design, base, payload.size)
+  proved require catalog.rebuilds(design, base, payload)
   claim if succeeds {
     catalog.files.get(name) is some(entry)
       and entry.design == design
       and entry.base == base
       and entry.depth == (old catalog).depth_below(base)
+      and last pack.Writer.append(_, payload) returned extent
+      and entry.extent == extent
   } else {
     identical(catalog, old catalog)
   }
