@@ -10,6 +10,10 @@ pub type Digest = [u8; 32]
 pub data Limits { steps: Size, favorite_steps: Size }
 
 pub fn Limits.allowed_steps(self, is_favorite: Bool) -> Size {
+  claim every steps: Size {
+    (steps <= result) == (steps <= @steps and (not is_favorite or steps <= @favorite_steps))
+  }
+
   if is_favorite { min(@steps, @favorite_steps) } else { @steps }
 }
 
@@ -131,6 +135,10 @@ pub fn Catalog.settle(edit self) {
 
 // The depth of a file that has this base.
 pub fn Catalog.depth_below(self, base: Text?) -> Size {
+  proved require if base is some(name) {
+    @files.get(name) is some(entry) and entry.depth < @limits.steps
+  }
+
   if base is some(name) { @files[name].depth + 1 } else { 0 }
 }
 
@@ -176,7 +184,11 @@ pub fn Catalog.packs(self) -> Set<Size> {
 }
 
 // The size of all the whole copies and differences.
-pub fn Catalog.stored_size(self) -> Int { @files.map((_, entry) => Int(entry.extent.size)).sum() }
+pub fn Catalog.stored_size(self) -> Size { total_size(@files.map((_, entry) => entry.extent.size)) }
+
+pub fn total_size(sizes: [Size]) -> Size {
+  Size.of(sizes.sum(size => i128(size))) else panic("a store's files add up to at most 64 PiB")
+}
 
 // Whether a file may go this deep, given its limit and the files that may be based on it.
 pub spec fn Catalog.allows_depth(self, name: Str, design: Design, depth: Int) -> Bool {

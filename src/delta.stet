@@ -15,10 +15,13 @@ pub data Match { at: Size, source: Size, size: Size }
 // Writes a difference that copies the matches, and inserts what lies between them. The last match
 // has to end where the target does, so it may be empty.
 pub fn encode(target: [u8], matches: [Match]) -> List<u8> {
+  proved require are_in_order(matches, 0, target.size)
   claim result == encoding(target, matches, 0)
 
   var delta = List<u8>(), done: Size = 0
-  for found in matches {
+  for index, found in matches {
+    invariant are_in_order(matches[index..], done, target.size)
+
     inserted = target[done..found.at]
     leb128.put(edit delta, u64(inserted.size))
     leb128.put(edit delta, u64(found.size))
@@ -116,6 +119,14 @@ pub spec fn encoding(target: [u8], matches: [Match], done: Int) -> List<u8> {
     + encoding(target, matches[1..], found.at + found.size)
 }
 
+// Whether the matches lie between `done` and `end`, without overlapping.
+pub spec fn are_in_order(matches: [Match], done: Int, end: Int) -> Bool {
+  found = matches.first() else return true
+  done <= found.at
+    and found.at + found.size <= end
+    and are_in_order(matches[1..], found.at + found.size, end)
+}
+
 pub spec fn is_true(found: Match, base: [u8], target: [u8]) -> Bool {
   found.at + found.size <= target.size
     and found.source + found.size <= base.size
@@ -124,6 +135,8 @@ pub spec fn is_true(found: Match, base: [u8], target: [u8]) -> Bool {
 
 // Whether the matches are all true, and follow one another from `done` to `end`.
 pub spec fn covers(matches: [Match], base: [u8], target: [u8], done: Int, end: Int) -> Bool {
+  claim if result { are_in_order(matches, done, target.size) }
+
   found = matches.first() else return done == end
   done <= found.at
     and is_true(found, base, target)

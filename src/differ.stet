@@ -15,6 +15,7 @@ const max_skip = 31
 
 // A base with an index of its blocks, which can be compared with any number of targets.
 pub type Differ { pub readonly base: [u8], slots: List<Size> }
+  claim not @slots.is_empty()
 
 pub fn Differ.new(base: [u8]) -> Differ {
   var block_size = window
@@ -88,6 +89,8 @@ fn grow_match(base: [u8], source: Size, target: [u8], at: Size, done: Size) -> M
 }
 
 fn slot_of(contents: [u8], at: Size, slot_count: Size) -> Size {
+  proved require at + window <= contents.size
+
   hash = contents.load_le64(at) *% 0x9e37_79b9_7f4a_7c15
     +% contents.load_le64(at + 8) *% 0xc2b2_ae3d_27d4_eb4f
   Size(hash.mul_high(u64(slot_count)))

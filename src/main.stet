@@ -1,4 +1,6 @@
 // bottles STORE COMMAND
+must only panic explicitly
+
 import cli
 import file_changes
 import io

@@ -13,6 +13,7 @@ pub data File { size: Size, allowed_steps: Size, current_steps: Size, choices: L
 pub data Placement { choice: Choice?, level: Size }
 
 pub fn arrange(files: [File]) -> List<Placement> {
+  proved require are_linked(files)
   claim result.size == files.size
   claim every i, placed in result {
     placed.level <= files[i].allowed_steps
@@ -37,6 +38,7 @@ pub fn arrange(files: [File]) -> List<Placement> {
 
 // Returns none if no base below this level beats the whole file.
 fn cheapest(file: File, level: Size, levels: [Size], without: Size? = none) -> Choice? {
+  proved require file.has_bases_below(levels.size)
   claim if result is some(best) {
     file.choices.has(best)
       and best.size < file.size
@@ -53,12 +55,16 @@ fn cheapest(file: File, level: Size, levels: [Size], without: Size? = none) -> C
   best
 }
 
-fn stored_size(file: File, level: Size, levels: [Size], without: Size? = none) -> Int {
+fn stored_size(file: File, level: Size, levels: [Size], without: Size? = none) -> Size {
+  proved require file.has_bases_below(levels.size)
+
   cheapest(file, level, levels, without)?.size else file.size
 }
 
-fn total_size(files: [File], levels: [Size]) -> Int {
-  var total = 0
+fn total_size(files: [File], levels: [Size]) -> i128 {
+  proved require are_linked(files), levels.size == files.size
+
+  var total: i128 = 0
   for i, file in files { total += stored_size(file, levels[i], levels) }
   total
 }
@@ -67,6 +73,9 @@ fn total_size(files: [File], levels: [Size]) -> Int {
 data Dependent { file: Size, size: Size }
 
 fn dependents_of(files: [File]) -> List<List<Dependent>> {
+  proved require are_linked(files)
+  claim are_dependents(result, files)
+
   var dependents = List.filled(files.size, List<Dependent>())
   for i, file in files {
     for choice in file.choices {
@@ -82,7 +91,7 @@ type Drift = rootward | leafward
 
 // Drifting each way in turn costs nothing, and opens gaps between levels for other files to use.
 fn search(files: [File], dependents: [List<Dependent>], take levels: List<Size>) -> List<Size> {
-  proved require are_allowed(levels, files)
+  proved require are_linked(files), are_dependents(dependents, files), are_allowed(levels, files)
   claim are_allowed(result, files)
 
   order = best_bases_first(files, dependents)
@@ -100,7 +109,10 @@ fn search(files: [File], dependents: [List<Dependent>], take levels: List<Size>)
 
 // The first file to move tends to become a root, so start with those that could save the most.
 fn best_bases_first(files: [File], dependents: [List<Dependent>]) -> List<Int> {
-  savings = dependents.map(group => group.sum(other => files[other.file].size - other.size))
+  proved require are_dependents(dependents, files)
+  claim every i in result { 0 <= i < files.size }
+
+  savings = dependents.map(group => group.sum(other => i128(files[other.file].size - other.size)))
   savings.sorted_indexes((a, b) => a > b)
 }
 
@@ -112,6 +124,8 @@ fn best_level(
   levels: [Size],
   drift: Drift,
 ) -> Size {
+  proved require are_linked(files), moved < files.size, levels.size == files.size
+  proved require every dependent in dependents { dependent.file < files.size }
   require levels[moved] <= files[moved].allowed_steps
   claim result <= files[moved].allowed_steps
 
@@ -129,9 +143,24 @@ fn best_level(
   options.retain(level => 0 <= level <= file.allowed_steps)
 
   options.min_by(level => {
-    saved = savings.sum(((above, saving)) => if level < above { saving } else { 0 })
+    saved = savings.sum(((above, saving)) => if level < above { i128(saving) } else { 0 })
     (stored_size(file, level, levels) - saved, if drift is :rootward { level } else { -level })
-  }) else panic("a file can always stay where it is")
+  }) else never  // A file can always stay where it is.
+}
+
+// Whether every choice's base is one of the files.
+pub spec fn are_linked(files: [File]) -> Bool {
+  every file in files { file.has_bases_below(files.size) }
+}
+
+pub spec fn File.has_bases_below(self, count: Int) -> Bool {
+  every choice in @choices { choice.base < count }
+}
+
+spec fn are_dependents(groups: [List<Dependent>], files: [File]) -> Bool {
+  groups.size == files.size and every group in groups {
+    every dependent in group { dependent.file < files.size }
+  }
 }
 
 spec fn are_allowed(levels: [Size], files: [File]) -> Bool {

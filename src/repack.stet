@@ -46,6 +46,9 @@ fn names_by_rank(catalog: Catalog) -> List<Text> {
 // takes each relative that outranks all the nearer ones. That's about log n of them, at all
 // distances, and neighbors agree on them, so they make good hubs.
 fn candidate_bases(sketches: [Sketch], file: Size) -> List<Size> {
+  proved require file < sketches.size
+  claim every base in result { base < sketches.size }
+
   var candidates = List<Size>(), best_rank = sketches.size
   for other in sketches[file].relatives(sketches) {
     if other == file { continue }
@@ -59,7 +62,14 @@ fn candidate_bases(sketches: [Sketch], file: Size) -> List<Size> {
 // The files to measure against one base, which is then only rebuilt and indexed once.
 data Trial { base: Size, targets: List<Size> = [] }
 
+spec fn Trial.is_among(self, names: [Text]) -> Bool {
+  @base < names.size and every target in @targets { target < names.size }
+}
+
 fn choose_trials(catalog: Catalog, names: [Text]) -> List<Trial> {
+  proved require every name: Text { names.has(name) == catalog.files.has(name) }
+  claim every trial in result { trial.is_among(names) }
+
   sketches = names.map(name => catalog.files[name].design.sketch)
   var trials = List.filled_by(names.size, base => Trial { base })
   for file, name in names {
@@ -67,7 +77,7 @@ fn choose_trials(catalog: Catalog, names: [Text]) -> List<Trial> {
 
     // With its current base among the choices, the plan can always do as well as the last one.
     if catalog.files[name].base is some(current) {
-      base = names.find(current) else panic("every base is in the catalog")
+      base = names.find(current) else never
       trials[base].targets.push_unique(file)
     }
   }
@@ -77,6 +87,8 @@ fn choose_trials(catalog: Catalog, names: [Text]) -> List<Trial> {
 
 // Keeps only the differences' sizes, since there are too many to hold in memory.
 fn measure(store: Store, names: [Text], limits: Limits) -> List<plan.File> {
+  proved require every name: Text { names.has(name) == store.catalog.files.has(name) }
+  claim if succeeds { plan.are_linked(result) }
   claim if succeeds {
     result.size == names.size and every i, name in names {
       store.catalog.design_of(name) is some(design)
@@ -85,25 +97,42 @@ fn measure(store: Store, names: [Text], limits: Limits) -> List<plan.File> {
   }
 
   trials = choose_trials(store.catalog, names)
-  sizes = cores.map(trials, trial => {
-    base = store.get(names[trial.base])
-    differ = Differ(base)
-    trial.targets.map(target => differ.difference(store.get(names[target])).size)
-  })
-
   var files = names.map(name => {
     entry = store.catalog.files[name]
     allowed_steps = limits.allowed_steps(entry.design.is_favorite)
     plan.File { size: entry.design.size, allowed_steps, current_steps: entry.depth, choices: [] }
   })
 
-  for i, trial in trials {
-    for j, target in trial.targets {
-      files[target].choices.push(Choice { base: trial.base, size: sizes[i][j] })
-    }
+  results = cores.map(trials, trial => run_trial(store, names, trial))
+  prove every group in results {
+    every measured in group { measured.is_among(names) }
+  }
+
+  for group in results {
+    for measured in group { files[measured.target].choices.push(measured.choice) }
   }
 
   files
+}
+
+data Measured { target: Size, choice: Choice }
+
+spec fn Measured.is_among(self, names: [Text]) -> Bool {
+  @target < names.size and @choice.base < names.size
+}
+
+fn run_trial(store: Store, names: [Text], trial: Trial) -> List<Measured> {
+  proved require trial.is_among(names)
+  claim if succeeds {
+    every measured in result { measured.is_among(names) }
+  }
+
+  base = store.get(names[trial.base])
+  differ = Differ(base)
+  trial.targets.map(target => {
+    size = differ.difference(store.get(names[target])).size
+    Measured { target, choice: Choice { base: trial.base, size } }
+  })
 }
 
 // A file's place in the new trees, at most `level` steps from a root.

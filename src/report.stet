@@ -1,9 +1,9 @@
 // Shows a store's trees, what each file costs to get back, and the space that's saved.
 import unicode
-import ./catalog { Catalog }
+import ./catalog { Catalog, total_size }
 
 // `disk_size` is that of the catalog and its packs, including parts that no file uses any more.
-pub fn report(catalog: Catalog, disk_size: Int) -> Text {
+pub fn report(catalog: Catalog, disk_size: Size) -> Text {
   var rows: List<List<Text>> = [["FILE", "SIZE", "STORED", "STEPS", "BYTES READ"]]
   for row in tree_rows(catalog) {
     chain = catalog.chain(row.name)
@@ -13,7 +13,7 @@ pub fn report(catalog: Catalog, disk_size: Int) -> Text {
       entry.design.size.with_commas(),
       entry.extent.size.with_commas(),
       "{chain.size - 1}",
-      chain.sum(link => Int(link.extent.size)).with_commas(),
+      total_size(chain.map(link => link.extent.size)).with_commas(),
     ])
   }
 
@@ -26,12 +26,19 @@ data Row { name: Text, branch: Text = "", trunk: Text = "" }
 
 // Lists each root by name, followed by the files below it.
 fn tree_rows(catalog: Catalog) -> List<Row> {
-  by_base = catalog.files.keys().sorted().group_by(name => catalog.files[name].base)
+  claim every row in result { catalog.files.has(row.name) }
+
+  by_base = names_by_base(catalog)
   roots = by_base.get(none) else return []
   var rows = List<Row>(), pending = roots.reversed().map(name => Row { name })
   while pending.pop() is some(row) {
+    invariant every listed in rows { catalog.files.has(listed.name) }
+    invariant every waiting in pending { catalog.files.has(waiting.name) }
+
     if by_base.get(row.name) is some(children) {
       for index, name in reverse children {
+        invariant every waiting in pending { catalog.files.has(waiting.name) }
+
         is_last = index == children.size - 1
         pending.push(Row {
           name,
@@ -47,10 +54,18 @@ fn tree_rows(catalog: Catalog) -> List<Row> {
   rows
 }
 
-fn summary(catalog: Catalog, disk_size: Int) -> Text {
+fn names_by_base(catalog: Catalog) -> Map<Text?, List<Text>> {
+  claim every _, names in result {
+    every name in names { catalog.files.has(name) }
+  }
+
+  catalog.files.keys().sorted().group_by(name => catalog.files[name].base)
+}
+
+fn summary(catalog: Catalog, disk_size: Size) -> Text {
   entries = catalog.files.values()
   whole_count = entries.count(entry => entry.base is none)
-  full_size = entries.sum(entry => Int(entry.design.size))
+  full_size = total_size(entries.map(entry => entry.design.size))
   overhead = disk_size - catalog.stored_size()
   saved = full_size - disk_size
   share = if full_size > 0 { " ({(100.0 * F64(saved) / F64(full_size)).to_fixed(1)}%)" } else { "" }

@@ -34,6 +34,8 @@ pub fn Sketch.likeness(self, other: Sketch) -> Size {
 
 // Returns the positions of the others that share a sample with this one, the most alike first.
 pub fn Sketch.relatives(self, others: [Sketch]) -> List<Size> {
+  claim every position in result { position < others.size }
+
   scores = others.map(other => @likeness(other))
   var positions = List<Size>()
   for position, score in scores {

@@ -12,7 +12,7 @@ import file_changes
 import file_trees
 import io
 import sha256
-import ./catalog { Catalog, Design, Entry, Extent, Limits }
+import ./catalog { Catalog, Design, Entry, Extent, Limits, total_size }
 import ./delta
 import ./pack
 import ./problem { Problem }
@@ -288,7 +288,8 @@ pub fn append_file(
     catalog.files.get(name) is some(entry)
       and entry.design == design
       and entry.base == base
-      and entry.depth == (old catalog).depth_below(base)
+      and entry.depth
+        == (if base is some(base_name) { (old catalog.files)[base_name].depth + 1 } else { 0 })
       and last pack.Writer.append(_, payload) returned extent
       and entry.extent == extent
   } else {
@@ -304,13 +305,13 @@ pub fn append_file(
 }
 
 // The space that the catalog and its packs take.
-pub fn Store.disk_size(self) -> Int {
-  var total = Int(io.open("{@folder}/catalog").size())
+pub fn Store.disk_size(self) -> Size {
+  var sizes: List<Size> = [io.open(catalog_path(@folder)).size()]
   for number in @catalog.packs() {
-    total += pack.size(@folder, number) else fail Problem.damaged_pack(pack.file_name(number))
+    sizes.push(pack.size(@folder, number) else fail Problem.damaged_pack(pack.file_name(number)))
   }
 
-  total
+  total_size(sizes)
 }
 
 // Checks every pack's seal and rebuilds every file, and returns all that's wrong.
