@@ -90,7 +90,7 @@ Get is cli.Cli { out as "-o --out FILE" }
 
 fn add(folder: Path, options: Add) {
   claim if succeeds { store.commit returned _ and pack.write never failed }
-  claim before store.commit(_, _, saved) {
+  claim before store.commit(_, saved) {
     last store.load returned loaded
       and saved.catalog.limits == loaded.catalog.limits
       and every name, entry in loaded.catalog.files {
@@ -98,18 +98,44 @@ fn add(folder: Path, options: Add) {
       }
   }
 
-  claim before store.commit(_, _, saved) {
-    every changes.add(_, name, contents) returned _ {
-      saved.catalog.design_of(name)?.digest == sha256.sha256(contents)
-    }
+  claim before store.commit(_, saved) {
+    every file in options.files { is_stored(file, options.name_for(file), saved.catalog) }
   }
 
-  store.change(folder, (edit opened) => {
-    for file in options.files {
-      changes.add(edit opened, options.name else own_name(file.text()), io.read(file.path()))
-    }
-  })
+  store.change(folder, (edit opened) => add_files(edit opened, options))
 }
+
+fn add_files(edit opened: store.Store, options: Add) {
+  claim every name, entry in old opened.catalog.files {
+    opened.catalog.design_of(name) == entry.design
+  }
+
+  claim if succeeds {
+    pack.write never failed
+      and every file in options.files { is_stored(file, options.name_for(file), opened.catalog) }
+  }
+
+  for done, file in options.files {
+    invariant every name, entry in old opened.catalog.files {
+      opened.catalog.design_of(name) == entry.design
+    }
+
+    invariant every added in options.files[..done] {
+      is_stored(added, options.name_for(added), opened.catalog)
+    }
+
+    changes.add(edit opened, options.name_for(file), io.read(file.path()))
+  }
+}
+
+// Whether the catalog has what was read from this file, under this name.
+spec fn is_stored(file: cli.File, name: Str, catalog: Catalog) -> Bool {
+  any io.read(path, _) returned contents {
+    path == file.path() and catalog.design_of(name)?.digest == sha256.sha256(contents)
+  }
+}
+
+fn Add.name_for(self, file: cli.File) -> Text { @name else own_name(file.text()) }
 
 // Returns a path's last part.
 fn own_name(path: Str) -> Text { path.cut_last('/').1 else path }
@@ -122,7 +148,7 @@ fn get(folder: Path, name: Str, out: Path?) {
 
 fn remove(folder: Path, names: [Text]) {
   claim if succeeds { store.commit returned _ and pack.write never failed }
-  claim before store.commit(_, _, saved) {
+  claim before store.commit(_, saved) {
     last store.load returned loaded
       and saved.catalog.limits == loaded.catalog.limits
       and every name: Text {
@@ -136,7 +162,7 @@ fn remove(folder: Path, names: [Text]) {
 
 fn set_favorites(folder: Path, names: [Text], is_favorite: Bool) {
   claim if succeeds { store.commit returned _ and pack.write never failed }
-  claim before store.commit(_, _, saved) {
+  claim before store.commit(_, saved) {
     last store.load returned loaded
       and saved.catalog.limits == loaded.catalog.limits
       and changes.marks_just(names, is_favorite, loaded.catalog, saved.catalog)
@@ -154,7 +180,7 @@ fn set_favorites(folder: Path, names: [Text], is_favorite: Bool) {
 
 fn repack_store(folder: Path, options: Repack) {
   claim if succeeds { store.commit returned _ and pack.write never failed }
-  claim before store.commit(_, _, saved) {
+  claim before store.commit(_, saved) {
     last store.load returned loaded
       and saved.catalog.limits.steps == (options.max_steps else loaded.catalog.limits.steps)
       and saved.catalog.limits.favorite_steps

@@ -232,6 +232,11 @@ test "verify names the damage, and its advice mends it" with scenarios {
   })
 }
 
+fn stale_message(newer_pack: Str) -> Text {
+  "the catalog is older than {newer_pack}. "
+    + "Put the latest catalog back, or move that pack out of the store's folder"
+}
+
 test "under an older catalog every change is refused, and no pack is lost" with scenarios {
   later = each("repack", "add square")
   command = each("favorite nope", "favorite round", "add sloped", "remove round capped", "repack")
@@ -243,10 +248,8 @@ test "under an older catalog every change is refused, and no pack is lost" with 
     files = store_files()
 
     write_file("store/catalog", older)
-    message = "the catalog is older than 000003.pack. "
-      + "Put the latest catalog back, or move that pack out of the store's folder"
-    expect_refusal("store {command}", message)
-    expect_refusal("store verify", message)
+    expect_refusal("store {command}", stale_message("000003.pack"))
+    expect_refusal("store verify", stale_message("000003.pack"))
     expect store_files() == files and contents_of("store/catalog") == older
 
     write_file("store/catalog", newer)
@@ -265,6 +268,26 @@ test "an older catalog can be used again once the newer packs are moved away" wi
     main_host().run_function(() => io.rename("store/000002.pack", "000002.pack"))
     _ = ok("add capped")
     expect shape() == "capped<round round"
+  })
+}
+
+test "a draft only makes leftovers of the packs that its own change wrote" with scenarios {
+  with_store(() => {
+    older = contents_of("store/catalog")
+    _ = ok("add round")
+    newer = contents_of("store/catalog")
+
+    // This is what a killed change leaves.
+    write_file("store/catalog.draft-2", "")
+    write_file("store/000002.pack", contents_of("store/000001.pack"))
+    _ = ok("verify")
+
+    write_file("store/catalog", older)
+    expect_refusal("store add square", stale_message("000001.pack"))
+
+    write_file("store/catalog", newer)
+    _ = ok("favorite round")
+    expect store_files() == ["000001.pack", "catalog"]
   })
 }
 

@@ -48,9 +48,16 @@ pub fn change<E>(folder: Path, work: fn(edit Store) fails E | Problem | io.Error
   // Apart from leftovers, a pack is only removed once a catalog that doesn't need it is saved.
   claim before pack.remove(_, removed) {
     if commit called {
-      last commit(_, _, saved) returned _ and not saved.catalog.needs_pack(removed)
+      last commit(_, saved) returned _ and not saved.catalog.needs_pack(removed)
     } else {
       last load returned loaded and is_leftover(loaded, removed)
+    }
+  }
+
+  // A draft makes leftovers of the newer packs, so it's only begun when there are none.
+  claim before begin_draft(store) {
+    any pack.list(listed) returned numbers {
+      listed == folder and every number in numbers { number < store.next_pack }
     }
   }
 
@@ -69,7 +76,7 @@ pub fn change<E>(folder: Path, work: fn(edit Store) fails E | Problem | io.Error
   }
 
   after.catalog.settle()
-  commit(draft, draft_path(before), after)
+  commit(draft, after)
   remove_freed_packs(before, after) catch e {
     Log.line("bottles: the change is saved, but an unused pack is left: {e}")
   }
@@ -78,17 +85,21 @@ pub fn change<E>(folder: Path, work: fn(edit Store) fails E | Problem | io.Error
 // A draft is named for the first pack that its change may write, so it can't vouch for older ones.
 fn draft_path(store: Store) -> Path { "{store.folder}/catalog.draft-{store.next_pack}" }
 
-fn begin_draft(store: Store) -> io.File {
-  draft = io.create_new(draft_path(store), replacing: catalog_path(store.folder))
+type Draft { path: Path, file: io.File }
+  claim @file.name == @path.display()
+
+fn begin_draft(store: Store) -> Draft {
+  path = draft_path(store)
+  file = io.create_new(path, replacing: catalog_path(store.folder))
   io.sync(store.folder)  // No pack may survive a power cut that its draft doesn't.
-  draft
+  Draft { path, file }
 }
 
-fn commit(draft: io.File, path: Path, store: Store) {
+fn commit(draft: Draft, store: Store) {
   // What replaces the catalog has been synced, and reads back as this store's.
   claim io.File.add.calls.size <= 1
   claim before io.File.add(file, sealed) {
-    file.name == draft.name
+    file.name == draft.file.name
       and any encode(saved) returned encoded { saved == store.saved() and encoded == sealed }
   }
 
@@ -96,11 +107,13 @@ fn commit(draft: io.File, path: Path, store: Store) {
     io.File.add returned _ and after io.File.add(_, _) returned _ { io.File.sync returned _ }
   }
 
-  claim if succeeds { io.rename(path, catalog_path(store.folder), true) returned _ }
+  claim if succeeds {
+    io.rename(draft.path, catalog_path(store.folder), true) returned _
+  }
 
-  draft.add(encode(store.saved()))
-  draft.sync()
-  io.rename(path, catalog_path(store.folder))
+  draft.file.add(encode(store.saved()))
+  draft.file.sync()
+  io.rename(draft.path, catalog_path(store.folder))
 }
 
 // Undoes a change that began from this catalog and wasn't saved, if there is one.
@@ -123,9 +136,9 @@ fn remove_freed_packs(before: Store, after: Store) {
 
 // Removes what a change has left behind if it failed or was killed.
 fn clean_up(store: Store) {
-  refuse_if_stale(store)
   _ = file_changes.remove_temps(store.folder)
   discard_draft(store)
+  refuse_newer_packs(store)
 
   // If this catalog's own packs don't hold its files, an unused one may have their only copies.
   unused = unused_packs(store).filter(number => number < store.next_pack)
@@ -137,11 +150,9 @@ fn clean_up(store: Store) {
   for number in unused { pack.remove(store.folder, number) }
 }
 
-fn refuse_if_stale(store: Store) {
+fn refuse_newer_packs(store: Store) {
   for number in pack.list(store.folder) {
-    if number >= store.next_pack and not io.exists(draft_path(store)) {
-      fail Problem.stale_catalog(pack.file_name(number))
-    }
+    if number >= store.next_pack { fail Problem.stale_catalog(pack.file_name(number)) }
   }
 }
 
@@ -316,7 +327,7 @@ pub fn Store.disk_size(self) -> Size {
 
 // Checks every pack's seal and rebuilds every file, and returns all that's wrong.
 pub fn Store.find_damage(self) -> List<Problem> {
-  refuse_if_stale(self)
+  if not io.exists(draft_path(self)) { refuse_newer_packs(self) }
   broken = @catalog.packs().keys().sorted().filter(number => not pack.is_intact(@folder, number))
   var damage = broken.map(number => Problem.damaged_pack(pack.file_name(number)))
   names = @catalog.files.keys().sorted()

@@ -103,3 +103,18 @@ test "the rules hold after every step of any history" (actions: List<Action>) {
     }
   }
 }
+
+test "a power cut during a refused change doesn't make the catalog look old" {
+  create("store", Limits { steps: 3, favorite_steps: 1 })
+  Disk.power_loss_after = each(0..20)
+  expect change("store", (edit store) => {
+    changes.add(edit store, "round", "a round bottle")
+    changes.add(edit store, "round", "a square one")
+  }) fails _
+
+  Disk.restart(each(0..10))
+
+  change("store", (edit store) => changes.add(edit store, "oval", "an oval bottle"))
+  expect load("store").catalog.files.keys() == ["oval"]
+  expect io.list_names("store") == ["000001.pack", "catalog"]
+}
