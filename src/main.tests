@@ -314,6 +314,39 @@ test "unused packs stay while the catalog's own don't hold its files" with scena
   })
 }
 
+test "a well-sealed pack with other contents gives no wrong bytes, and costs no other pack"
+    with scenarios {
+  with_store(() => {
+    _ = ok("add round square")
+    (round, square) = (contents_of("store/000001.pack"), contents_of("store/000002.pack"))
+    _ = ok("remove square")
+    write_file("store/000001.pack", square)
+    write_file("store/000002.pack", round)
+
+    expect_refusal("store get round", `"round" is damaged`)
+    expect run_command("store verify").stdout == "\"round\" is damaged\n"
+    expect_refusal("store repack", `"round" is damaged`)
+    expect contents_of("store/000002.pack") == round
+  })
+}
+
+// The first release wrote this store, so don't make it again to get the test to pass.
+const golden = embed "golden/"
+
+test "a store from the first release can still be read and added to" with scenarios {
+  with_small_family(() => {
+    main_host().run_function(() => io.remove_tree("store"))
+    for (name, contents) in golden { write_file("store/{name}", contents) }
+    _ = ok("verify")
+    for name in ["one", "two", "three"] { expect retrieved(name) == contents_of(name) }
+    expect ok("report").contains("two *")
+
+    // Its saved samples still match those of a new file.
+    _ = ok("add four")
+    expect shape() == "four<three one three<two two<one"
+  })
+}
+
 test "the next change removes a pack that a sound store has no use for" with scenarios {
   with_store(() => {
     _ = ok("add round")
