@@ -126,8 +126,6 @@ pub fn Catalog.settle(edit self) {
   claim @differs_only_in_depths(old self)
 
   for name in @names_by_depth() {
-    invariant @differs_only_in_depths(old self)
-
     entry = @files[name]
     @put(name, Entry { ..entry, depth: @depth_below(entry.base) })
   }

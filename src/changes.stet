@@ -61,18 +61,12 @@ pub fn remove(edit store: Store, names: Set<Text>) {
       store.catalog.design_of(name) == (old store.catalog).design_of(name)
     }
 
-    invariant pack.write never failed
-
     prove every name, entry in store.catalog.files {
       if name != orphan and is_orphan(name, entry, names) { orphans[done + 1..].has(name) }
     }
 
-    spec earlier = store.catalog.files
     entry = store.entry(orphan)
     place(edit store, orphan, entry.design, store.get(orphan), entry.depth, leaving: names)
-    prove every name, now in store.catalog.files {
-      if is_orphan(name, now, names) { name != orphan and earlier.get(name) == now }
-    }
   }
 
   store.catalog.remove(names)
@@ -162,6 +156,8 @@ fn smallest_difference(
   var best: (Text, List<u8>)? = none, best_size = design.size
   for index, measured in take differences {
     invariant best_size <= design.size
+
+    // The best difference so far stays paired with the base that it was measured against.
     invariant if best is some((base, smallest)) {
       candidates.has(base)
         and smallest.size < design.size

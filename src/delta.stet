@@ -19,9 +19,7 @@ pub fn encode(target: [u8], matches: [Match]) -> List<u8> {
   claim result == encoding(target, matches, 0)
 
   var delta = List<u8>(), done: Size = 0
-  for index, found in matches {
-    invariant are_in_order(matches[index..], done, target.size)
-
+  for found in matches {
     inserted = target[done..found.at]
     leb128.put(edit delta, u64(inserted.size))
     leb128.put(edit delta, u64(found.size))

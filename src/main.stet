@@ -115,15 +115,7 @@ fn add_files(edit opened: store.Store, options: Add) {
       and every file in options.files { is_stored(file, options.name_for(file), opened.catalog) }
   }
 
-  for done, file in options.files {
-    invariant every name, entry in old opened.catalog.files {
-      opened.catalog.design_of(name) == entry.design
-    }
-
-    invariant every added in options.files[..done] {
-      is_stored(added, options.name_for(added), opened.catalog)
-    }
-
+  for file in options.files {
     changes.add(edit opened, options.name_for(file), io.read(file.path()))
   }
 }

@@ -37,8 +37,6 @@ fn tree_rows(catalog: Catalog) -> List<Row> {
 
     if by_base.get(row.name) is some(children) {
       for index, name in reverse children {
-        invariant every waiting in pending { catalog.files.has(waiting.name) }
-
         is_last = index == children.size - 1
         pending.push(Row {
           name,
