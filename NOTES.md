@@ -8,6 +8,11 @@
   file becomes a favorite, even if that costs space.
 - **What if a design is saved again under the same name?** It's refused unless the bytes are the
   same, so that adding never loses a design.
+- **What if an older catalog is put back?** If the folder has a pack that was saved after it, `verify`
+  and every change are refused, until the latest catalog is back or that pack is moved away. `get` and
+  `report` still run. Packs don't say which store they're from, so a catalog from another store, or
+  from a copy that has since changed, may only look like damage. A change that then succeeds can delete
+  a pack that it takes for its own.
 
 ## Rules that must always hold
 1. Every file comes back byte for byte. If the disk has damaged it, I'm told, and get no wrong bytes.
@@ -25,6 +30,10 @@
 - The store's limit holds for favorites too, even if theirs is set higher.
 - Commands on one store wait for each other. Those that only read can run together.
 - A removed file's bytes stay on the disk until the next repack, if others share its pack.
+- A killed change leaves a `catalog.draft-N` file, which lets the next change delete its packs. If
+  there's none, as after a kill of the first release, those packs have to be moved away by hand.
+- An old pack that no file uses any more is kept while the store is damaged, unless this change freed it.
+- A store whose catalog is read-only can't be changed.
 - A repack needs room for the new pack beside the old ones.
 - The catalog takes about 2 KB for each file, so a store of tiny files reports a negative saving.
 - Adding a damaged file again mends it. A damaged file is never chosen as a base.

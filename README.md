@@ -38,21 +38,35 @@ On four cores, 300 files of 20 MB (6 GB) took about 30 s to add and 30 s to repa
 134 MB. Getting one back took 0.04 s. Each core holds a few whole files in memory, there 360 MB in all.
 
 ## What's proved
+The proofs know a file by its size and its SHA-256, and trust Stet's library to do what it says.
 - Applying a difference to its base gives back exactly the file that it was made from.
+- The bytes that any command appends to a pack for a file are that file, or a difference that rebuilds
+  it from the base that its entry names. The entry points to where they were appended.
 - In any catalog, every file leads through its bases to a whole copy within its limit, and every
-  difference is listed as smaller than its file. This rests on the first check below.
-- The planner's trees keep within the limits that it's given, and use only smaller differences.
-- `remove` takes just the named files from the catalog, and leaves none that's based on them.
-- `add` and `repack` keep every file that's in the catalog, with the same checksum.
-- Cleaning up deletes no pack that's used by the catalog it's given.
+  difference is smaller than its file. Every command keeps these rules, so `remove` strands nothing.
+- The catalog that a command saves holds the same designs as the one that it loaded, except that:
+  - `add` also has what it read from each named file. That it adds no others is only tested.
+  - `remove` lacks just the named files.
+  - `favorite` and `unfavorite` change just the named files' marks.
+  - `repack` has the limits that were asked for. The other commands keep the limits.
+- One of those commands only succeeds if none of its packs failed to be written, and its catalog has
+  been synced and renamed into place. Those bytes read back as the same catalog.
+- A pack is only written after its name was found to be free.
+- A pack is only deleted after a catalog that doesn't use it has been saved, or as a leftover that the
+  loaded catalog doesn't use. If it's newer than that catalog, this takes the draft of an unsaved
+  change, and no draft is begun while there's such a pack. So an older catalog can't cost you a newer
+  pack. If it's older, `verify`'s check has to pass first. That this check finds damage is only tested.
+- No index, sum or check in this program's own code can stop it in a panic, short of 64 PiB of files
+  or 2^56 packs. It can still run out of memory.
 
 ## What's checked as it runs
-- Each entry that goes into a catalog, and each catalog that's read, is checked against those rules.
+- Each catalog that's read is checked against its seal, and the rules on bases, steps and sizes.
 - Each file that's rebuilt is checked against its SHA-256, so damage gives an error and no bytes.
 
 ## What's only tested
-- That the right bytes reach the packs and come back, and that a sealed pack never changes. Random
-  histories are compared with a plain model, and test/collection.py runs 200 bottle meshes.
+- That appended bytes land in the right pack and come back from it, so that `get` succeeds and writes
+  out the file, and that no valid command is refused. Random histories are compared with a plain
+  model, a store from the first release is read, and test/collection.py runs 200 bottle meshes.
 - That a command happens whole or not at all through a kill, a power cut or a failing disk, and that
   two commands at once act as if they took turns.
 - That sampling finds the relatives, that differences and trees are small, that repacking under the

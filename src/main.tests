@@ -1,4 +1,5 @@
 // These tests run the real main on a simulated machine.
+import file_details
 import server/scenarios {
   CommandResult, check_all_or_nothing, check_concurrent, main_host, read_file_bytes, run_command,
   write_file,
@@ -90,6 +91,15 @@ test "mistakes are refused" with scenarios {
     )
     expect run_command("store add round square --as both").exit_code == 2
     expect run_command("other init --max-steps=-1").exit_code == 2
+  })
+}
+
+test "a store whose catalog is read-only can be read, but not changed" with scenarios {
+  with_store(() => {
+    _ = ok("add round")
+    main_host().run_function(() => file_details.chmod("store/catalog", 0o444))
+    expect_refusal("store remove round", `"store/catalog": access is denied`)
+    expect retrieved("round") == contents_of("round")
   })
 }
 

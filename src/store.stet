@@ -89,6 +89,9 @@ type Draft { path: Path, file: io.File }
   claim @file.name == @path.display()
 
 fn begin_draft(store: Store) -> Draft {
+  // A rename would replace even a catalog that its owner has made read-only.
+  _ = io.open_to_write(catalog_path(store.folder), create: false)
+
   path = draft_path(store)
   file = io.create_new(path, replacing: catalog_path(store.folder))
   io.sync(store.folder)  // No pack may survive a power cut that its draft doesn't.
