@@ -268,6 +268,16 @@ test "under an older catalog every change is refused, and no pack is lost" with 
   })
 }
 
+test "one refusal names all the packs that are newer than the catalog" with scenarios {
+  with_store(() => {
+    _ = ok("add round")
+    older = contents_of("store/catalog")
+    _ = ok("add capped sloped square")
+    write_file("store/catalog", older)
+    expect_refusal("store repack", stale_message("000002.pack, 000003.pack, 000004.pack"))
+  })
+}
+
 test "an older catalog can be used again once the newer packs are moved away" with scenarios {
   with_store(() => {
     _ = ok("add round")
