@@ -242,9 +242,9 @@ test "verify names the damage, and its advice mends it" with scenarios {
   })
 }
 
-fn stale_message(newer_pack: Str) -> Text {
-  "the catalog is older than {newer_pack}. "
-    + "Put the latest catalog back, or move that pack out of the store's folder"
+fn stale_message(newer_packs: Str) -> Text {
+  "the catalog is older than {newer_packs}. "
+    + "Put the latest catalog back, or move each such pack out of the store's folder"
 }
 
 test "under an older catalog every change is refused, and no pack is lost" with scenarios {
@@ -303,7 +303,7 @@ test "a draft only makes leftovers of the packs that its own change wrote" with 
     _ = ok("verify")
 
     write_file("store/catalog", older)
-    expect_refusal("store add square", stale_message("000001.pack"))
+    expect_refusal("store add square", stale_message("000001.pack, 000002.pack"))
 
     write_file("store/catalog", newer)
     _ = ok("favorite round")

@@ -8,7 +8,7 @@ pub type Problem =
   | output_in_store
   | damage_found
   | damaged_catalog
-  | stale_catalog(newer_pack: Text)
+  | stale_catalog(newer_packs: List<Text>)
   | damaged_pack(name: Text)
   | damaged_file(name: Text)
 
@@ -24,8 +24,8 @@ pub Problem is Shown {
       :damage_found =>
         "the store is damaged. Add each damaged file again or remove it, and then repack"
       :damaged_catalog => "the store's catalog is damaged"
-      :stale_catalog(newer_pack) => "the catalog is older than {newer_pack}. "
-        + "Put the latest catalog back, or move that pack out of the store's folder"
+      :stale_catalog(newer_packs) => "the catalog is older than {newer_packs.join(", ")}. "
+        + "Put the latest catalog back, or move each such pack out of the store's folder"
       :damaged_pack(name) => "{name} is missing, or its seal is broken"
       :damaged_file(name) => "\"{name}\" is damaged"
     }

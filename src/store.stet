@@ -154,9 +154,8 @@ fn clean_up(store: Store) {
 }
 
 fn refuse_newer_packs(store: Store) {
-  for number in pack.list(store.folder) {
-    if number >= store.next_pack { fail Problem.stale_catalog(pack.file_name(number)) }
-  }
+  newer = pack.list(store.folder).filter(number => number >= store.next_pack)
+  if not newer.is_empty() { fail Problem.stale_catalog(newer.map(pack.file_name)) }
 }
 
 fn unused_packs(store: Store) -> List<Size> {
