@@ -311,6 +311,33 @@ test "a draft only makes leftovers of the packs that its own change wrote" with 
   })
 }
 
+fn foreign_message(packs: Str) -> Text {
+  "the catalog doesn't belong with {packs}. "
+    + "Put the right catalog back, or move each such pack out of the store's folder"
+}
+
+test "under another copy's catalog every change is refused, and no pack is lost" with scenarios {
+  later = each("favorite sloped", "remove sloped")
+  command = each("add sloped", "favorite nope", "remove round", "repack")
+  with_store(() => {
+    _ = ok("add round square")
+    own = contents_of("store/catalog")
+    for step in ["init", "add round sloped", later] {
+      expect run_command("laptop {step}").exit_code == 0
+    }
+
+    write_file("store/catalog", contents_of("laptop/catalog"))
+    _ = run_command("store {command}")
+    expect store_files() == ["000001.pack", "000002.pack", "catalog"]
+    expect_refusal("store {command}", foreign_message("000002.pack"))
+    expect_refusal("store verify", foreign_message("000002.pack"))
+
+    write_file("store/catalog", own)
+    _ = ok("verify")
+    expect retrieved("square") == contents_of("square")
+  })
+}
+
 test "unused packs stay while the catalog's own don't hold its files" with scenarios {
   is_missing = each(true, false)
   with_store(() => {
