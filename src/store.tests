@@ -104,6 +104,48 @@ test "the rules hold after every step of any history" (actions: List<Action>) {
   }
 }
 
+data Pack { number: Size, contents: List<u8> }
+
+fn packs_on_disk() -> List<Pack> {
+  pack.list("store")
+    .map(number => Pack { number, contents: io.read("store/{pack.file_name(number)}") })
+}
+
+// Makes a store with this history, and returns every pack that it has ever had.
+fn live_through(actions: [Action]) -> List<Pack> {
+  var model = Model { limits: Limits { steps: 3, favorite_steps: 1 } }
+  create("store", model.limits)
+  var packs = List<Pack>()
+  for action in actions {
+    model.run(action)
+    for found in packs_on_disk() { packs.push_unique(found) }
+  }
+
+  packs
+}
+
+type History = List<Action> where it.size <= 6
+
+test "another store's catalog never costs a pack that only this one wrote" (
+  common: History,
+  theirs: History,
+  ours: History,
+) {
+  their_packs = live_through(common + theirs)
+  io.rename("store", "theirs")
+  _ = live_through(common + ours)
+  only_ours = packs_on_disk().filter(found => not their_packs.has(found))
+
+  // Removing every file would leave no pack in use.
+  io.copy_file("theirs/catalog", "store/catalog")
+  names = Set.of(load("store").catalog.files.keys())
+  change("store", (edit store) => changes.remove(edit store, names)) catch Problem(_) {
+    expect not only_ours.is_empty()
+  }
+
+  expect only_ours.all(kept => packs_on_disk().has(kept))
+}
+
 test "a power cut during a refused change doesn't make the catalog look old" {
   create("store", Limits { steps: 3, favorite_steps: 1 })
   Disk.power_loss_after = each(0..20)
