@@ -371,19 +371,56 @@ test "a well-sealed pack with other contents gives no wrong bytes, and costs no 
     write_file("store/000002.pack", round)
 
     expect_refusal("store get round", `"round" is damaged`)
-    expect run_command("store verify").stdout == "\"round\" is damaged\n"
-    expect_refusal("store repack", `"round" is damaged`)
+    expect_refusal("store verify", foreign_message("000001.pack, 000002.pack"))
+    expect_refusal("store repack", foreign_message("000001.pack, 000002.pack"))
     expect contents_of("store/000002.pack") == round
+
+    for name in ["000001.pack", "000002.pack"] {
+      main_host().run_function(() => io.rename("store/{name}", "./{name}"))
+    }
+
+    _ = ok("add round")
+    _ = ok("verify")
+  })
+}
+
+test "a pack with a damaged seal is still the store's own, and a repack mends it" with scenarios {
+  with_store(() => {
+    _ = ok("add round")
+    flip_byte("store/000001.pack", contents_of("store/000001.pack").size - 1)
+    expect run_command("store verify").stdout == "000001.pack is missing, or its seal is broken\n"
+    _ = ok("repack")
+    expect store_files() == ["000002.pack", "catalog"]
   })
 }
 
 // The first release wrote this store, so don't make it again to get the test to pass.
 const golden = embed "golden/"
 
-test "a store from the first release can still be read and added to" with scenarios {
+fn with_golden_store(scene: fn()) {
   with_small_family(() => {
     main_host().run_function(() => io.remove_tree("store"))
     for (name, contents) in golden { write_file("store/{name}", contents) }
+    scene()
+  })
+}
+
+test "without recorded seals, a pack with other contents is damage, and costs no other pack"
+    with scenarios {
+  with_golden_store(() => {
+    (third, fourth) = (contents_of("store/000003.pack"), contents_of("store/000004.pack"))
+    write_file("store/000004.pack", third)
+    write_file("store/000002.pack", fourth)
+
+    expect_refusal("store get three", `"three" is damaged`)
+    expect run_command("store verify").stdout == "\"three\" is damaged\n"
+    expect_refusal("store repack", `"three" is damaged`)
+    expect contents_of("store/000002.pack") == fourth
+  })
+}
+
+test "a store from the first release can still be read and added to" with scenarios {
+  with_golden_store(() => {
     _ = ok("verify")
     for name in ["one", "two", "three"] { expect retrieved(name) == contents_of(name) }
     expect ok("report").contains("two *")

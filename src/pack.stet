@@ -65,6 +65,12 @@ pub fn is_intact(folder: Path, number: Size) -> Bool {
   file.read_exact(sealed_size, seal_size) is some(saved) and saved == seal.digest()
 }
 
+// Returns the seal that a pack ends with, unchecked, or none if it's missing or too short.
+pub fn read_seal(folder: Path, number: Size) -> List<u8>? {
+  file = try open(folder, number)
+  file.read_exact(try Size.of(file.size() - seal_size), seal_size)
+}
+
 fn open(folder: Path, number: Size) -> io.File? {
   io.open(path(folder, number)) catch io.Error { reason: :missing, .. } { return none }
 }

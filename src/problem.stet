@@ -9,6 +9,7 @@ pub type Problem =
   | damage_found
   | damaged_catalog
   | stale_catalog(newer_packs: List<Text>)
+  | foreign_packs(names: List<Text>)
   | damaged_pack(name: Text)
   | damaged_file(name: Text)
 
@@ -26,6 +27,8 @@ pub Problem is Shown {
       :damaged_catalog => "the store's catalog is damaged"
       :stale_catalog(newer_packs) => "the catalog is older than {newer_packs.join(", ")}. "
         + "Put the latest catalog back, or move each such pack out of the store's folder"
+      :foreign_packs(names) => "the catalog doesn't belong with {names.join(", ")}. "
+        + "Put the right catalog back, or move each such pack out of the store's folder"
       :damaged_pack(name) => "{name} is missing, or its seal is broken"
       :damaged_file(name) => "\"{name}\" is damaged"
     }

@@ -21,11 +21,15 @@ const seal_size = 32
 
 // The catalog file holds this, and then its SHA-256. Packs from `next_pack` on have never been part
 // of the store, so their numbers are free.
-data Saved { catalog: Catalog, next_pack: Size }
+data Saved { catalog: Catalog, next_pack: Size, seals: Seals = Map() }
+
+// The seal of each pack that the store has ever had, since other stores use the same numbers.
+// Earlier releases didn't record these.
+type Seals = Map<Size, List<u8>>
 
 Saved is Bytes { is_saved = true }
 
-pub type Store { pub readonly folder: Path, pub catalog: Catalog, next_pack: Size }
+pub type Store { pub readonly folder: Path, pub catalog: Catalog, next_pack: Size, seals: Seals }
 
 pub fn create(folder: Path, limits: Limits) {
   io.make_folders(folder)
@@ -34,7 +38,7 @@ pub fn create(folder: Path, limits: Limits) {
     fail Problem.not_empty(folder.display())
   }
 
-  save(Store { folder, catalog: Catalog(limits), next_pack: 1 })
+  save(Store { folder, catalog: Catalog(limits), next_pack: 1, seals: Map() })
 }
 
 // Looks at a store while no other command can change it.
@@ -54,6 +58,9 @@ pub fn change<E>(folder: Path, work: fn(edit Store) fails E | Problem | io.Error
     }
   }
 
+  // Nothing is removed while a sound pack has the number of one that this catalog sealed otherwise.
+  claim before pack.remove(_, _) { last load returned loaded and found_no_foreign_pack(loaded) }
+
   // A draft makes leftovers of the newer packs, so it's only begun when there are none.
   claim before begin_draft(store) {
     any pack.list(listed) returned numbers {
@@ -66,6 +73,7 @@ pub fn change<E>(folder: Path, work: fn(edit Store) fails E | Problem | io.Error
 
   _lock = lock(folder, shared: false)
   before = load(folder)
+  refuse_foreign_packs(before)
   clean_up(before)
 
   draft = begin_draft(before)
@@ -73,6 +81,11 @@ pub fn change<E>(folder: Path, work: fn(edit Store) fails E | Problem | io.Error
   work(edit after) catch e {
     discard_draft(before) catch cleanup { Log.line("bottles: couldn't clean up: {cleanup}") }
     fail e
+  }
+
+  for number in before.next_pack..after.next_pack {
+    after.seals[number] =
+      pack.read_seal(folder, number) else fail Problem.damaged_pack(pack.file_name(number))
   }
 
   after.catalog.settle()
@@ -158,6 +171,27 @@ fn refuse_newer_packs(store: Store) {
   if not newer.is_empty() { fail Problem.stale_catalog(newer.map(pack.file_name)) }
 }
 
+// A pack whose seal is broken is only damaged, and has to stay open to mending.
+fn refuse_foreign_packs(store: Store) {
+  claim if succeeds { found_no_foreign_pack(store) }
+
+  var foreign = List<Text>()
+  for number, seal in store.seals {
+    if pack.read_seal(store.folder, number) != seal and pack.is_intact(store.folder, number) {
+      foreign.push(pack.file_name(number))
+    }
+  }
+
+  if not foreign.is_empty() { fail Problem.foreign_packs(foreign) }
+}
+
+spec fn found_no_foreign_pack(store: Store) -> Bool {
+  every number, seal in store.seals {
+    (any pack.read_seal(_, checked) returned found { checked == number and found == seal })
+      or any pack.is_intact(_, checked) returned false { checked == number }
+  }
+}
+
 fn unused_packs(store: Store) -> List<Size> {
   claim if succeeds {
     every number in result { not store.catalog.needs_pack(number) }
@@ -200,7 +234,7 @@ fn load(folder: Path) -> Store {
   }
 
   saved = decode(sealed) else fail Problem.damaged_catalog
-  Store { folder, catalog: saved.catalog, next_pack: saved.next_pack }
+  Store { folder, catalog: saved.catalog, next_pack: saved.next_pack, seals: saved.seals }
 }
 
 fn save(store: Store) {
@@ -213,8 +247,9 @@ fn save(store: Store) {
 
 fn Store.saved(self) -> Saved {
   claim identical(result.catalog, @catalog) and result.next_pack == @next_pack
+  claim identical(result.seals, @seals)
 
-  Saved { catalog: @catalog, next_pack: @next_pack }
+  Saved { catalog: @catalog, next_pack: @next_pack, seals: @seals }
 }
 
 fn encode(saved: Saved) -> List<u8> {
@@ -329,6 +364,7 @@ pub fn Store.disk_size(self) -> Size {
 
 // Checks every pack's seal and rebuilds every file, and returns all that's wrong.
 pub fn Store.find_damage(self) -> List<Problem> {
+  refuse_foreign_packs(self)
   if not io.exists(draft_path(self)) { refuse_newer_packs(self) }
   broken = @catalog.packs().keys().sorted().filter(number => not pack.is_intact(@folder, number))
   var damage = broken.map(number => Problem.damaged_pack(pack.file_name(number)))
