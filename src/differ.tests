@@ -50,6 +50,18 @@ test "a match is found again after a long stretch of new bytes" {
   expect measure(base, concat([fresh, base[777..]])) <= fresh.size + 8
 }
 
+// Vertices of one size, which only differ in four bytes, after a header of this size.
+fn mesh(header_size: Size, vertex_size: Size, vertices: [Int]) -> List<u8> {
+  var contents = noise(-1, header_size)
+  for vertex in vertices { contents += noise(vertex, 4) + noise(-2, vertex_size - 4) }
+  contents
+}
+
+test "one more vertex doesn't make all those after it look changed" {
+  vertices = List.filled_by(2000, i => i)
+  expect measure(mesh(4, 32, vertices), mesh(4, 32, [2000] + vertices)) <= 500
+}
+
 test "an unrelated file costs more as a difference than whole" {
   expect measure(noise(1, 5000), noise(2, 5000)) > 5000
 }
