@@ -62,6 +62,16 @@ test "one more vertex doesn't make all those after it look changed" {
   expect measure(mesh(4, 32, vertices), mesh(4, 32, [2000] + vertices)) <= 500
 }
 
+test "whatever a mesh's layout, adding or dropping a vertex costs a small part of those after it" {
+  (header_size, vertex_size) = (each(0..16), each(12, 16, 24, 28, 32, 48, 50, 64, 80, 128))
+  longer = mesh(header_size, vertex_size, List.filled_by(2000, i => i))
+  at = header_size + 10 * vertex_size
+  shorter = longer[..at] + longer[at + vertex_size..]
+
+  // Patching every vertex would take about 17,000 bytes.
+  expect measure(shorter, longer) <= 1700 and measure(longer, shorter) <= 1700
+}
+
 test "an unrelated file costs more as a difference than whole" {
   expect measure(noise(1, 5000), noise(2, 5000)) > 5000
 }
