@@ -1,7 +1,7 @@
 // Finds what a target shares with a base, and writes the difference between them.
 import ./delta { Match }
 
-// The index knows a block of the base by this many bytes at its start.
+// The index knows a block of the base by this many bytes, which start somewhere in it.
 const window = 16
 
 // A shorter match would cost about as much to describe as to insert.
@@ -9,6 +9,9 @@ const min_match = 8
 
 // A base with more blocks than this gets longer ones, which keeps its index within 32 MiB.
 const max_blocks = 1 << 21
+
+// This many windows in a row are evenly spaced, which makes them harder for a skip to miss.
+const even_run = 8
 
 // The most bytes that the search passes over at a time, in a stretch where nothing matches.
 const max_skip = 31
@@ -24,11 +27,17 @@ pub fn Differ.new(base: [u8]) -> Differ {
 
   // Going backward leaves the first of several equal blocks, which has the longest run after it.
   for block in reverse 0..base.size / block_size {
-    at = block * block_size
+    at = min(block * block_size + stagger(block, block_size), base.size - window)
     slots[slot_of(base, at, slots.size)] = at
   }
 
   Differ { base, slots }
+}
+
+// How far into a block its window starts. This varies, or the windows would all start at the same
+// places in a mesh's vertices, which may be ones that the search always passes over.
+fn stagger(block: Size, block_size: Size) -> Size {
+  Size((u64(block / even_run) *% 0x9e37_79b9_7f4a_7c15).mul_high(u64(block_size)))
 }
 
 // Returns a difference that rebuilds the target from the base.
@@ -63,7 +72,7 @@ fn Differ.matches(self, target: [u8]) -> List<Match> {
       last = found
       at = found.at + found.size
     } else {
-      // The skip is odd, so that it still lands on the start of some block of a long match.
+      // The skip is odd, so that it doesn't keep step with the blocks of a long match.
       at += min((at - done) / 64, max_skip) | 1
     }
   }

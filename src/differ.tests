@@ -63,7 +63,7 @@ test "one more vertex doesn't make all those after it look changed" {
 }
 
 test "whatever a mesh's layout, adding or dropping a vertex costs a small part of those after it" {
-  (header_size, vertex_size) = (each(0..16), each(12, 16, 24, 28, 32, 48, 50, 64, 80, 128))
+  (header_size, vertex_size) = (each(0..16), each(12, 16, 17, 24, 28, 32, 34, 48, 50, 64, 80, 128))
   longer = mesh(header_size, vertex_size, List.filled_by(2000, i => i))
   at = header_size + 10 * vertex_size
   shorter = longer[..at] + longer[at + vertex_size..]
