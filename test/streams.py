@@ -21,7 +21,26 @@ def get_feeds_add():
     assert add.returncode == 0 and bottles("get", "copy") == MODEL
 
 
+def no_stalled_pipe_holds_the_store():
+    """A change goes through while add waits for any one of its inputs, or get for its reader."""
+    os.mkfifo("slow")
+    for files in (["slow"], ["round", "slow"], ["slow", "round"]):
+        with subprocess.Popen([*STORE, "add", *files]) as add, open("slow", "wb") as pipe:
+            pipe.write(MODEL)
+            bottles("repack")
+            pipe.write(b"a cap")
+        assert add.returncode == 0 and bottles("get", "slow") == MODEL + b"a cap", files
+        bottles("remove", "slow")
+
+    for out in ([], ["-o", "/dev/stdout"]):
+        with subprocess.Popen([*STORE, "get", "round", *out], stdout=subprocess.PIPE) as get:
+            first = get.stdout.read(1)
+            bottles("repack")
+            assert first + get.stdout.read() == MODEL, out
+
+
 Path("round").write_bytes(MODEL)
 bottles("init")
 bottles("add", "round")
 get_feeds_add()
+no_stalled_pipe_holds_the_store()
