@@ -102,22 +102,45 @@ fn add(folder: Path, options: Add) {
     every file in options.files { is_stored(file, options.name_for(file), saved.catalog) }
   }
 
-  store.change(folder, (edit opened) => add_files(edit opened, options))
+  // A pipe is read before the store is locked, since its writer may be waiting for that lock.
+  var piped = Map<Size, List<u8>>()
+  for index, file in options.files {
+    invariant every at, contents in piped {
+      at < options.files.size and was_read(options.files[at], contents)
+    }
+
+    if io.stat(file.path())?.kind != :file { piped[index] = io.read(file.path()) }
+  }
+
+  store.change(folder, (edit opened) => add_files(edit opened, options, piped))
 }
 
-fn add_files(edit opened: store.Store, options: Add) {
+// `piped` has the contents that have already been read, by their positions among the files.
+fn add_files(edit opened: store.Store, options: Add, piped: Map<Size, List<u8>>) {
   claim every name, entry in old opened.catalog.files {
     opened.catalog.design_of(name) == entry.design
   }
 
   claim if succeeds {
-    pack.write never failed
-      and every file in options.files { is_stored(file, options.name_for(file), opened.catalog) }
+    pack.write never failed and every index, file in options.files {
+      match piped.get(index) {
+        some(contents) =>
+          opened.catalog.design_of(options.name_for(file))?.digest == sha256.sha256(contents)
+        none => is_stored(file, options.name_for(file), opened.catalog)
+      }
+    }
   }
 
-  for file in options.files {
-    changes.add(edit opened, options.name_for(file), io.read(file.path()))
+  for index, file in options.files {
+    match piped.get(index) {
+      some(contents) => changes.add(edit opened, options.name_for(file), contents)
+      none => changes.add(edit opened, options.name_for(file), io.read(file.path()))
+    }
   }
+}
+
+spec fn was_read(file: cli.File, contents: [u8]) -> Bool {
+  any io.read(path, _) returned found { path == file.path() and found == contents }
 }
 
 // Whether the catalog has what was read from this file, under this name.
