@@ -39,8 +39,17 @@ def no_stalled_pipe_holds_the_store():
             assert first + get.stdout.read() == MODEL, out
 
 
+def lost_output_is_a_failed_write():
+    for command in (["get", "round"], ["report"], ["verify"], ["repack"]):
+        with open("/dev/full", "wb") as full:
+            ran = subprocess.run([*STORE, *command], stdout=full, stderr=subprocess.PIPE)
+        assert ran.returncode == 1, ran
+        assert ran.stderr == b'bottles: "standard output": the disk is full\n', ran
+
+
 Path("round").write_bytes(MODEL)
 bottles("init")
 bottles("add", "round")
 get_feeds_add()
 no_stalled_pipe_holds_the_store()
+lost_output_is_a_failed_write()
