@@ -43,6 +43,9 @@ claim before file_changes.save_by_writer(path, is_durable, _) {
 // bytes rebuild the file.
 claim never uses Catalog.put except [store.append_file, Catalog.mark, Catalog.settle]
 
+// Console can't report a failed write, so the commands use `print`.
+claim never uses Console except [cli.read, cli.report, io.save_or_print, io.with_stdout]
+
 // Stores large, similar files as differences from one another.
 data Options {
   folder: cli.File,  // the store's folder
