@@ -220,14 +220,14 @@ fn repack_store(folder: Path, options: Repack) {
     after = opened.catalog.stored_size()
   })
 
-  Console.print("The files took {before.with_commas()} bytes, and now take {after.with_commas()}.")
+  print("The files took {before.with_commas()} bytes, and now take {after.with_commas()}.\n")
 }
 
 fn verify(folder: Path) {
   damage = store.inspect(folder, opened => opened.find_damage())
-  for problem in damage { Console.line(system.unquoted_line("{problem}")) }
+  for problem in damage { print("{system.unquoted_line("{problem}")}\n") }
   if not damage.is_empty() { fail Problem.damage_found }
-  Console.print("Every pack and file is intact.")
+  print("Every pack and file is intact.\n")
 }
 
 fn print(text: Str) { io.with_stdout(write => write(text)) }
