@@ -94,6 +94,25 @@ test "mistakes are refused" with scenarios {
   })
 }
 
+test "a link can't lead the output into the store, even to a name that's free" with scenarios {
+  is_free = each(false, true)
+  with_store(() => {
+    _ = ok("add round")
+    target: Path = if is_free { "store/000002.pack" } else { "store/catalog" }
+    main_host().run_function(() => file_details.make_symlink(target, "link"))
+    expect_refusal("store get round -o link", "the output can't go in the store's own folder")
+  })
+}
+
+test "the output can go through a link that leads elsewhere" with scenarios {
+  with_store(() => {
+    _ = ok("add round")
+    main_host().run_function(() => file_details.make_symlink("restored", "link"))
+    _ = ok("get round -o link")
+    expect contents_of("restored") == contents_of("round")
+  })
+}
+
 test "a store whose catalog is read-only can be read, but not changed" with scenarios {
   with_store(() => {
     _ = ok("add round")
