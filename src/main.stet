@@ -3,6 +3,7 @@ must only panic explicitly
 
 import cli
 import file_changes
+import file_details
 import io
 import sha256
 import system
@@ -159,7 +160,12 @@ fn Add.name_for(self, file: cli.File) -> Text { @name else own_name(file.text())
 fn own_name(path: Str) -> Text { path.cut_last('/').1 else path }
 
 fn get(folder: Path, name: Str, out: Path?) {
-  if out is some(path) and io.is_within(path, folder) { fail Problem.output_in_store }
+  if out is some(path) {
+    // `is_within` doesn't follow a link to a free name, as saving does.
+    target = if io.stat(path) is none { file_details.resolve_link(path) } else { path }
+    if io.is_within(target, folder) { fail Problem.output_in_store }
+  }
+
   contents = store.inspect(folder, opened => opened.get(name))
   io.save_or_print(out, write => write(contents))
 }

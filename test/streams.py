@@ -32,7 +32,8 @@ def no_stalled_pipe_holds_the_store():
         assert add.returncode == 0 and bottles("get", "slow") == MODEL + b"a cap", files
         bottles("remove", "slow")
 
-    for out in ([], ["-o", "/dev/stdout"]):
+    os.symlink("/dev/stdout", "link")
+    for out in ([], ["-o", "/dev/stdout"], ["-o", "link"]):
         with subprocess.Popen([*STORE, "get", "round", *out], stdout=subprocess.PIPE) as get:
             first = get.stdout.read(1)
             bottles("repack")
