@@ -40,6 +40,16 @@ def no_stalled_pipe_holds_the_store():
             assert first + get.stdout.read() == MODEL, out
 
 
+def get_writes_to_a_pipe():
+    """This is a shell's `-o >(gzip)`."""
+    reader, writer = os.pipe()
+    command = [*STORE, "get", "round", "-o", f"/dev/fd/{writer}"]
+    with subprocess.Popen(command, pass_fds=[writer]) as get, open(reader, "rb") as pipe:
+        os.close(writer)
+        assert pipe.read() == MODEL
+    assert get.returncode == 0
+
+
 def lost_output_is_a_failed_write():
     for command in (["get", "round"], ["report"], ["verify"], ["repack"]):
         with open("/dev/full", "wb") as full:
@@ -53,4 +63,5 @@ bottles("init")
 bottles("add", "round")
 get_feeds_add()
 no_stalled_pipe_holds_the_store()
+get_writes_to_a_pipe()
 lost_output_is_a_failed_write()
