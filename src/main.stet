@@ -160,14 +160,18 @@ fn Add.name_for(self, file: cli.File) -> Text { @name else own_name(file.text())
 fn own_name(path: Str) -> Text { path.cut_last('/').1 else path }
 
 fn get(folder: Path, name: Str, out: Path?) {
-  if out is some(path) {
-    // `is_within` doesn't follow a link to a free name, as saving does.
-    target = if io.stat(path) is none { file_details.resolve_link(path) } else { path }
-    if io.is_within(target, folder) { fail Problem.output_in_store }
-  }
-
+  if out is some(path) and would_save_in(folder, path) { fail Problem.output_in_store }
   contents = store.inspect(folder, opened => opened.get(name))
   io.save_or_print(out, write => write(contents))
+}
+
+fn would_save_in(folder: Path, out: Path) -> Bool {
+  match io.stat(out)?.kind {
+    // `is_within` doesn't follow a link to a free name, as saving does.
+    none => io.is_within(file_details.resolve_link(out), folder)
+    some(:file | :folder) => io.is_within(out, folder)
+    else => false  // A pipe or a device may not be in any folder.
+  }
 }
 
 fn remove(folder: Path, names: [Text]) {
