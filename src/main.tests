@@ -470,6 +470,14 @@ test "the report counts what's really on the disk" with scenarios {
   })
 }
 
+test "the report doesn't count what a pack has lost as space saved" with scenarios {
+  with_store(() => {
+    _ = ok("add round square")
+    write_file("store/000001.pack", contents_of("store/000001.pack")[..100])
+    expect_refusal("store report", "000001.pack is missing, or its seal is broken")
+  })
+}
+
 // Each of these runs on the store that `with_small_family` makes.
 table Trial | command: Str {
   add       | "store add four five"
