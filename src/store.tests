@@ -146,6 +146,22 @@ test "another store's catalog never costs a pack that only this one wrote" (
   expect only_ours.all(kept => packs_on_disk().has(kept))
 }
 
+test "wherever a pack is cut, the store isn't measured as smaller" {
+  model = "a round bottle of smoked glass"
+  history: List<Action> = [:add(:a, :raw(model.bytes)), :add(:b, :raw(concat([model, ", capped"])))]
+  _ = live_through(if each(false, true) { history + [Action.repack] } else { history })
+  for whole in packs_on_disk() {
+    path: Path = "store/{pack.file_name(whole.number)}"
+    for size in 0..whole.contents.size {
+      io.save(path, whole.contents[..size])
+      expect load("store").disk_size() fails Problem(:damaged_pack(_))
+    }
+
+    io.save(path, whole.contents)
+    _ = load("store").disk_size()
+  }
+}
+
 test "a power cut during a refused change doesn't make the catalog look old" {
   create("store", Limits { steps: 3, favorite_steps: 1 })
   Disk.power_loss_after = each(0..20)
