@@ -56,6 +56,11 @@ pub fn read(folder: Path, extent: Extent) -> List<u8>? {
   file.read_exact(extent.offset, extent.size)
 }
 
+// Whether a pack is there, and is long enough for this extent and a seal.
+pub fn reaches(folder: Path, extent: Extent) -> Bool {
+  size(folder, extent.pack) is some(found) and extent.offset + extent.size + seal_size <= found
+}
+
 // Whether a pack is there, and is just as it was written.
 pub fn is_intact(folder: Path, number: Size) -> Bool {
   file = open(folder, number) else return false

@@ -352,8 +352,14 @@ pub fn append_file(
   catalog.put(name, Entry { design, base, extent, depth: catalog.depth_below(base) })
 }
 
-// The space that the catalog and its packs take.
+// The space that the catalog and its packs take. What a pack has lost mustn't pass for a saving.
 pub fn Store.disk_size(self) -> Size {
+  for _, entry in @catalog.files {
+    if not pack.reaches(@folder, entry.extent) {
+      fail Problem.damaged_pack(pack.file_name(entry.extent.pack))
+    }
+  }
+
   var sizes: List<Size> = [io.open(catalog_path(@folder)).size()]
   for number in @catalog.packs() {
     sizes.push(pack.size(@folder, number) else fail Problem.damaged_pack(pack.file_name(number)))
