@@ -32,7 +32,9 @@ claim never uses files except [
   store.save,
 ]
 
+claim never uses io.save_or_print except [get]
 claim never uses pack.remove except [store.change]
+claim never uses store.change except [add, remove, set_favorites, repack_store]
 claim never uses store.save except [store.create, store.change]
 
 // A new pack is synced, and is never written over a sealed one.
@@ -160,6 +162,13 @@ fn Add.name_for(self, file: cli.File) -> Text { @name else own_name(file.text())
 fn own_name(path: Str) -> Text { path.cut_last('/').1 else path }
 
 fn get(folder: Path, name: Str, out: Path?) {
+  // The output is only touched once the named file has been rebuilt, so a refusal leaves it alone.
+  claim before io.save_or_print(target, _) {
+    identical(target, out) and store.Store.get(_, name) returned _
+  }
+
+  claim if succeeds { io.save_or_print returned _ }
+
   if out is some(path) and would_save_in(folder, path) { fail Problem.output_in_store }
   contents = store.inspect(folder, opened => opened.get(name))
   io.save_or_print(out, write => write(contents))
@@ -234,6 +243,10 @@ fn repack_store(folder: Path, options: Repack) {
 }
 
 fn verify(folder: Path) {
+  claim if succeeds {
+    any store.Store.find_damage(_) returned damage { damage.is_empty() }
+  }
+
   damage = store.inspect(folder, opened => opened.find_damage())
   for problem in damage { print("{system.unquoted_line("{problem}")}\n") }
   if not damage.is_empty() { fail Problem.damage_found }

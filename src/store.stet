@@ -32,6 +32,13 @@ Saved is Bytes { is_saved = true }
 pub type Store { pub readonly folder: Path, pub catalog: Catalog, next_pack: Size, seals: Seals }
 
 pub fn create(folder: Path, limits: Limits) {
+  // An empty catalog never replaces a store's.
+  claim before save(made) {
+    made.folder == folder and any io.list_names(listed) returned names {
+      listed == folder and every name in names { file_trees.is_unfinished(name) }
+    }
+  }
+
   io.make_folders(folder)
   _lock = lock(folder, shared: false)
   if not io.list_names(folder).all(name => file_trees.is_unfinished(name)) {
@@ -60,6 +67,13 @@ pub fn change<E>(folder: Path, work: fn(edit Store) fails E | Problem | io.Error
 
   // Nothing is removed while a sound pack has the number of one that this catalog sealed otherwise.
   claim before pack.remove(_, _) { last load returned loaded and found_no_foreign_pack(loaded) }
+
+  // The catalog keeps the seals that it had, and gains one for each number that was handed out.
+  claim before commit(_, saved) {
+    last load returned loaded
+      and (every number, _ in loaded.seals { saved.seals.has(number) })
+      and every number in loaded.next_pack..saved.next_pack { saved.seals.has(number) }
+  }
 
   // A draft makes leftovers of the newer packs, so it's only begun when there are none.
   claim before begin_draft(store) {
