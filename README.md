@@ -32,7 +32,7 @@ The report draws the trees:
 `add` measures a file against its nearest relatives and moves nothing else. `repack` rearranges all
 the files into one new sealed pack, so run it after many changes: it can save several times the space.
 It searches for small trees, and may not find the smallest. The exit code is 1 for a refusal, damage
-or a failed read or write, and 2 for a wrong command line.
+or a failed read or write, 2 for a wrong command line, and 141 if the output's reader has left.
 
 On four cores, 300 files of 20 MB (6 GB) took about 30 s to add and 30 s to repack, and ended up in
 134 MB. Getting one back took 0.04 s. Each core holds a few whole files in memory, there 360 MB in all.
@@ -55,7 +55,12 @@ The proofs know a file by its size and its SHA-256, and trust Stet's library to 
 - A pack is only deleted after a catalog that doesn't use it has been saved, or as a leftover that the
   loaded catalog doesn't use. If it's newer than that catalog, this takes the draft of an unsaved
   change, and no draft is begun while there's such a pack. So an older catalog can't cost you a newer
-  pack. If it's older, `verify`'s check has to pass first. That this check finds damage is only tested.
+  pack, unless a draft is put back with it (see NOTES.md). If it's older, `verify`'s check has to pass
+  first. `verify` only succeeds if that check passes. That the check finds damage is only tested.
+- A saved catalog has a seal for each new pack. No pack is deleted until each one with a recorded seal
+  was found to end with it, or to be broken or missing. Reading the seals is only tested.
+- `init` only saves a catalog in a folder that it found empty, apart from unfinished saves.
+- `get` only touches its output once the named file has been rebuilt and checked.
 - No index, sum or check in this program's own code can stop it in a panic, short of 64 PiB of files
   or 2^56 packs. It can still run out of memory.
 
@@ -68,7 +73,9 @@ The proofs know a file by its size and its SHA-256, and trust Stet's library to 
   out the file, and that no valid command is refused. Random histories are compared with a plain
   model, a store from the first release is read, and test/collection.py runs 200 bottle meshes.
 - That a command happens whole or not at all through a kill, a power cut or a failing disk, and that
-  two commands at once act as if they took turns.
+  two commands at once act as if they took turns. A stalled pipe into `add` or out of `get` holds up
+  no other command.
+- That a pack's number leads to the right file, when it's written, read or deleted.
 - That sampling finds the relatives, that differences and trees are small, that repacking under the
   same limits never stores the files in more bytes, and that the report's figures are right.
 
