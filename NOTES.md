@@ -46,7 +46,8 @@
   lists those packs, and they have to be moved away by hand.
 - An old pack that no file uses any more is kept while the store is damaged, unless this change freed it.
 - A store whose catalog is read-only can't be changed.
-- A repack needs room for the new pack beside the old ones.
+- A repack needs room for the new pack beside the old ones. It makes every difference again, so the
+  first repack of an earlier release's store may come out larger.
 - The catalog takes about 2 KB for each file, and 35 bytes for each pack that was ever written, so a
   store of tiny files reports a negative saving.
 - Adding a damaged file again mends it. A damaged file is never chosen as a base.
