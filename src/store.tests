@@ -117,6 +117,13 @@ fn live_through(actions: [Action]) -> List<Pack> {
   create("store", model.limits)
   var packs = List<Pack>()
   for action in actions {
+    // Repacking an empty store writes a pack with nothing in it, and deletes it at once.
+    if model.files.is_empty() and action is :repack | :set_limits(_, _) {
+      header = "bottles pack 1\n"
+      contents = concat([header, sha256.sha256(header)])
+      packs.push(Pack { number: load("store").next_pack, contents })
+    }
+
     model.run(action)
     for found in packs_on_disk() { packs.push_unique(found) }
   }
@@ -124,16 +131,10 @@ fn live_through(actions: [Action]) -> List<Pack> {
   packs
 }
 
-type History = List<Action> where it.size <= 6
-
-test "another store's catalog never costs a pack that only this one wrote" (
-  common: History,
-  theirs: History,
-  ours: History,
-) {
-  their_packs = live_through(common + theirs)
+fn swap_catalogs(theirs: [Action], ours: [Action]) {
+  their_packs = live_through(theirs)
   io.rename("store", "theirs")
-  _ = live_through(common + ours)
+  _ = live_through(ours)
   only_ours = packs_on_disk().filter(found => not their_packs.has(found))
 
   // Removing every file would leave no pack in use.
@@ -144,6 +145,20 @@ test "another store's catalog never costs a pack that only this one wrote" (
   }
 
   expect only_ours.all(kept => packs_on_disk().has(kept))
+}
+
+test "an empty file's pack is the same as an empty store's" {
+  swap_catalogs([:repack], [:add(:a, :raw([]))])
+}
+
+type History = List<Action> where it.size <= 6
+
+test "another store's catalog never costs a pack that only this one wrote" (
+  common: History,
+  theirs: History,
+  ours: History,
+) {
+  swap_catalogs(common + theirs, common + ours)
 }
 
 test "wherever a pack is cut, the store isn't measured as smaller" {
