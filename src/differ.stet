@@ -1,7 +1,7 @@
 // Finds what a target shares with a base, and writes the difference between them.
 import ./delta { Match }
 
-// The index knows a block of the base by this many bytes, which start somewhere in it.
+// The index knows a block of the base by this many bytes at its start.
 const window = 16
 
 // A shorter match would cost about as much to describe as to insert.
@@ -10,8 +10,8 @@ const min_match = 8
 // A base with more blocks than this gets longer ones, which keeps its index within 32 MiB.
 const max_blocks = 1 << 21
 
-// This many windows in a row are evenly spaced, which makes them harder for a skip to miss.
-const even_run = 8
+// The index also has one window that starts anywhere, for this many blocks.
+const blocks_per_extra = 4
 
 // The most bytes that the search passes over at a time, in a stretch where nothing matches.
 const max_skip = 31
@@ -25,19 +25,21 @@ pub fn Differ.new(base: [u8]) -> Differ {
   while base.size / block_size > max_blocks { block_size *= 2 }
   var slots = List<Size>.filled(2 * (base.size / block_size) + 1, 0)
 
+  // Blocks can all start at the same places in a mesh's vertices, and a search that's lined up with
+  // the wrong vertices may always pass over those. So extra windows fill slots that no block takes.
+  span = blocks_per_extra * block_size
+  for extra in 0..base.size / span {
+    at = extra * span + scatter(extra, span)
+    if at + window <= base.size { slots[slot_of(base, at, slots.size)] = at }
+  }
+
   // Going backward leaves the first of several equal blocks, which has the longest run after it.
   for block in reverse 0..base.size / block_size {
-    at = min(block * block_size + stagger(block, block_size), base.size - window)
+    at = block * block_size
     slots[slot_of(base, at, slots.size)] = at
   }
 
   Differ { base, slots }
-}
-
-// How far into a block its window starts. This varies, or the windows would all start at the same
-// places in a mesh's vertices, which may be ones that the search always passes over.
-fn stagger(block: Size, block_size: Size) -> Size {
-  Size((u64(block / even_run) *% 0x9e37_79b9_7f4a_7c15).mul_high(u64(block_size)))
 }
 
 // Returns a difference that rebuilds the target from the base.
@@ -72,7 +74,7 @@ fn Differ.matches(self, target: [u8]) -> List<Match> {
       last = found
       at = found.at + found.size
     } else {
-      // The skip is odd, so that it doesn't keep step with the blocks of a long match.
+      // The skip is odd, so that it still lands on the start of some block of a long match.
       at += min((at - done) / 64, max_skip) | 1
     }
   }
@@ -103,4 +105,9 @@ fn slot_of(contents: [u8], at: Size, slot_count: Size) -> Size {
   hash = contents.load_le64(at) *% 0x9e37_79b9_7f4a_7c15
     +% contents.load_le64(at + 8) *% 0xc2b2_ae3d_27d4_eb4f
   Size(hash.mul_high(u64(slot_count)))
+}
+
+// Spreads 0, 1, 2 and so on evenly over the numbers below `limit`, in an order that doesn't repeat.
+fn scatter(index: Size, limit: Size) -> Size {
+  Size((u64(index) *% 0x9e37_79b9_7f4a_7c15).mul_high(u64(limit)))
 }

@@ -50,6 +50,15 @@ test "a match is found again after a long stretch of new bytes" {
   expect measure(base, concat([fresh, base[777..]])) <= fresh.size + 8
 }
 
+test "the search doesn't skip over a long match, wherever it is in the base" {
+  base = noise(1, 10_000)
+  for start in 0..7000 by 23 {
+    for gap in [557, 1000, 3000] {
+      expect measure(base, List.filled(gap, u8(0)) + base[start..][..3000]) <= gap + 8
+    }
+  }
+}
+
 // Vertices of one size, which only differ in four bytes, after a header of this size.
 fn mesh(header_size: Size, vertex_size: Size, vertices: [Int]) -> List<u8> {
   var contents = noise(-1, header_size)
