@@ -1,27 +1,5 @@
 # Notes
 
-## Open questions
-- **What is a step, and how many are allowed?** The spec doesn't say. Here a step is one difference
-  applied, so a whole copy takes 0. Each store has its own limits: 4 steps unless its owner chooses
-  otherwise, and 1 for a favorite.
-- **Is "close to a root" a wish or a rule?** Here it's a rule, which holds from the moment that a
-  file becomes a favorite, even if that costs space.
-- **What if a design is saved again under the same name?** It's refused unless the bytes are the
-  same, so that adding never loses a design.
-- **What if an older catalog is put back?** If the folder has a pack that was saved after it, `verify`
-  and every change are refused, until the latest catalog is back or that pack is moved away. `get` and
-  `report` still run, if the packs that they need are there. It's the same with a catalog from another
-  store, or from a copy that has since changed. But earlier releases recorded no seals, so their
-  catalogs can still take another store's pack for their own, and delete it. A repack replaces their
-  packs with one whose seal is recorded.
-- **May a backup be restored over a live store?** Restore it into an empty folder. A backup that was
-  made during a change, or after a killed one, has a `catalog.draft-N` file. Copied over the live
-  store, that makes every later pack look unsaved, and the next change deletes them. The alternative
-  is to have you move a killed change's packs away by hand, every time.
-- **Who may read the packs?** Each new one gets the usual permissions of a new file, whatever the
-  design or the old packs had. To keep a store private, restrict its folder. The alternative is to
-  give packs the catalog's permissions.
-
 ## Rules that must always hold
 1. Every file comes back byte for byte. If the disk has damaged it, I'm told, and get no wrong bytes.
 2. No file takes more steps to get back than I allow, and a favorite no more than favorites may.
@@ -31,6 +9,15 @@
 6. A sealed pack is never changed, and is only deleted once no file needs it.
 
 ## Other rules
+- A step is one difference applied, so a whole copy takes 0. Each store has its own limits: 4 steps
+  unless its owner chooses otherwise, and 1 for a favorite.
+- A favorite's limit holds from the moment that a file becomes one, even if that costs space.
+- Saving a design again under the same name is refused unless the bytes are the same.
+- If the folder has a pack that was saved after its catalog, `verify` and every change are refused,
+  until the latest catalog is back or that pack is moved away. `get` and `report` still run, if the
+  packs that they need are there. It's the same with a catalog from another store, or from a copy that
+  has since changed.
+- Each new pack gets the usual permissions of a new file, whatever the design or the old packs had.
 - A file is stored under the last part of its path, and names are compared exactly.
 - If a command names several files and one is refused, it changes nothing.
 - `init` needs a new or empty folder.
@@ -38,7 +25,9 @@
 - The store's limit holds for favorites too, even if theirs is set higher.
 - Commands on one store wait for each other. Those that only read can run together.
 - `add` reads all of its pipes into memory before it waits for the store.
-- Once this release has changed a store, earlier ones refuse it, and call its catalog damaged.
+- Earlier releases may refuse a store that this one has changed. Their stores still open.
+- A catalog from a release that recorded no seals can take another store's pack for its own, and
+  delete it. One repack gives it seals.
 - `report` is refused if a pack is missing or too short for its files. It doesn't count unused packs.
 - A removed file's bytes stay on the disk until the next repack, if others share its pack.
 - A change that's killed, or can't write its catalog, leaves a `catalog.draft-N` file, which lets the

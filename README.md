@@ -34,6 +34,9 @@ the files into one new sealed pack, so run it after many changes: it can save se
 It searches for small trees, and may not find the smallest. The exit code is 1 for a refusal, damage
 or a failed read or write, 2 for a wrong command line, and 141 if the output's reader has left.
 
+To keep a store private, restrict its folder. Restricting its files doesn't outlast a repack, since
+each new pack gets the usual permissions.
+
 On four cores, 300 files of 20 MB (6 GB) took about 30 s to add and 30 s to repack, and ended up in
 134 MB. Getting one back took 0.04 s. Each core holds a few whole files in memory, there 360 MB in all.
 
