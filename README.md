@@ -59,7 +59,9 @@ The proofs know a file by its size and its SHA-256, and trust Stet's library to 
   loaded catalog doesn't use. If it's newer than that catalog, this takes the draft of an unsaved
   change, and no draft is begun while there's such a pack. So an older catalog can't cost you a newer
   pack, unless a draft is put back with it (see NOTES.md). If it's older, `verify`'s check has to pass
-  first. `verify` only succeeds if that check passes. That the check finds damage is only tested.
+  first. `verify` only succeeds if that check passes.
+- That check only passes if the seal of every pack in use was checked, and passed. That checking a seal
+  finds damage, and that every file is rebuilt, is only tested.
 - A saved catalog has a seal for each new pack. No pack is deleted until each one with a recorded seal
   was found to end with it, or to be broken or missing. Reading the seals is only tested.
 - `init` only saves a catalog in a folder that it found empty, apart from unfinished saves.

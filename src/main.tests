@@ -261,6 +261,36 @@ test "verify names the damage, and its advice mends it" with scenarios {
   })
 }
 
+fn expect_damage(lines: [Str]) {
+  outcome = run_command("store verify")
+  expect outcome.exit_code == 1 and outcome.stderr.contains("damaged")
+  expect outcome.stdout.lines() == lines
+}
+
+test "verify checks the packs after the first too" with scenarios {
+  with_store(() => {
+    write_file("round.obj", "v 0 0 0\nv 30 0 0\nround body\n")
+    write_file("square.obj", "square flask, 50 ml\n")
+    write_file("cap.obj", "GOLD CAP / 18 MM\n")
+    _ = ok("add round.obj square.obj cap.obj")
+
+    write_file("store/000003.pack", "ruined\n")
+    expect_damage(["000003.pack is missing, or its seal is broken", `"cap.obj" is damaged`])
+
+    write_file("store/000002.pack", "x".repeat(80))
+    expect_damage([
+      "000002.pack is missing, or its seal is broken",
+      "000003.pack is missing, or its seal is broken",
+      `"cap.obj" is damaged`,
+      `"square.obj" is damaged`,
+    ])
+
+    expect ok("get round.obj") == "v 0 0 0\nv 30 0 0\nround body\n"
+    _ = ok("add square.obj cap.obj")
+    expect ok("verify") == "Every pack and file is intact.\n"
+  })
+}
+
 fn stale_message(newer_packs: Str) -> Text {
   "the catalog is older than {newer_packs}. "
     + "Put the latest catalog back, or move each such pack out of the store's folder"

@@ -384,14 +384,32 @@ pub fn Store.disk_size(self) -> Size {
 
 // Checks every pack's seal and rebuilds every file, and returns all that's wrong.
 pub fn Store.find_damage(self) -> List<Problem> {
+  // A store only passes if every pack in use was found to be intact.
+  claim if succeeds and result.is_empty() {
+    every _, entry in @catalog.files { was_found_intact(@folder, entry.extent.pack) }
+  }
+
   refuse_foreign_packs(self)
   if not io.exists(draft_path(self)) { refuse_newer_packs(self) }
-  broken = @catalog.packs().keys().sorted().filter(number => not pack.is_intact(@folder, number))
-  var damage = broken.map(number => Problem.damaged_pack(pack.file_name(number)))
+  var damage = List<Problem>()
+  numbers = @catalog.packs().keys().sorted()
+  for done, number in numbers {
+    invariant if damage.is_empty() {
+      every i in 0..done { was_found_intact(@folder, numbers[i]) }
+    }
+
+    if not pack.is_intact(@folder, number) { damage.push(:damaged_pack(pack.file_name(number))) }
+  }
+
+  prove every _, entry in @catalog.files { numbers.has(entry.extent.pack) }
   names = @catalog.files.keys().sorted()
   for i, is_intact in cores.map(names, name => @get_if_intact(name) is not none) {
     if not is_intact { damage.push(:damaged_file(names[i])) }
   }
 
   damage
+}
+
+spec fn was_found_intact(folder: Path, number: Size) -> Bool {
+  any pack.is_intact(searched, checked) returned true { searched == folder and checked == number }
 }

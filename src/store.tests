@@ -177,6 +177,20 @@ test "wherever a pack is cut, the store isn't measured as smaller" {
   }
 }
 
+test "whichever packs have broken seals, just those are found" {
+  _ = live_through([Name.a, :b, :c, :d].map(name => Action.add(name, :raw(name.name.bytes))))
+  var expected = List<Problem>()
+  for number in pack.list("store") {
+    if each(false, true) {
+      // This is in the header, so the pack's file still comes back.
+      Fs.files["store/{pack.file_name(number)}"][0] ^= 1
+      expected.push(:damaged_pack(pack.file_name(number)))
+    }
+  }
+
+  expect load("store").find_damage() == expected
+}
+
 test "a power cut during a refused change doesn't make the catalog look old" {
   create("store", Limits { steps: 3, favorite_steps: 1 })
   Disk.power_loss_after = each(0..20)
