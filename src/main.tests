@@ -4,7 +4,7 @@ import server/scenarios {
   CommandResult, check_all_or_nothing, check_concurrent, main_host, read_file_bytes, run_command,
   write_file,
 }
-import ./samples { bottle }
+import ./samples { bottle, voxel_bottle }
 
 // Runs a command on the store, which has to succeed without a warning. Returns what it printed.
 fn ok(command: Str) -> Text {
@@ -138,6 +138,22 @@ test "a variant is stored against its nearest relative, and a stranger is kept w
     _ = ok("add round capped sloped square")
     expect shape() == "capped<round round sloped<capped square"
     expect retrieved("sloped") == contents_of("sloped")
+  })
+}
+
+fn stored_size(name: Str) -> Size {
+  main_host().run_function(() => store.inspect("store", opened => opened.entry(name).extent.size))
+}
+
+test "three bytes more or fewer in a voxel bottle cost little" with scenarios {
+  base = voxel_bottle()
+  (at, removed, inserted) = each((0, 0, "abc"), (500_000, 0, "abc"), (0, 3, ""))
+  with_store(() => {
+    write_file("voxels", base)
+    write_file("variant", concat([base[..at], inserted, base[at + removed..]]))
+    _ = ok("add voxels variant")
+    expect stored_size("variant") <= inserted.size + 100
+    expect retrieved("variant") == contents_of("variant")
   })
 }
 
