@@ -47,9 +47,23 @@ pub fn Differ.difference(self, target: [u8]) -> List<u8> {
   claim delta.apply(@base, result, target.size) == target
   claim delta.meaning(@base, result) == target
 
+  // If the target only has one stretch that isn't the base's, it costs that stretch and 100 bytes.
+  claim every head: Size {
+    every tail: Size {
+      if keeps_ends(@base, target, head, tail) { result.size <= target.size - head - tail + 100 }
+    }
+  }
+
   matches = @matches(target)
   proof delta.encoding_means_target(matches, @base, target, 0)
   delta.encode(target, matches)
+}
+
+// Whether the target keeps this many of the base's first bytes, and this many others at its end.
+spec fn keeps_ends(base: [u8], target: [u8], head: Size, tail: Size) -> Bool {
+  head + tail <= min(base.size, target.size)
+    and base[..head] == target[..head]
+    and base[base.size - tail..] == target[target.size - tail..]
 }
 
 fn Differ.matches(self, target: [u8]) -> List<Match> {

@@ -1,4 +1,4 @@
-import ./samples { noise }
+import ./samples { Edit, noise }
 
 // Returns the size of the difference, after checking that it rebuilds the target.
 fn measure(base: [u8], target: [u8]) -> Size {
@@ -29,6 +29,10 @@ test "a target that's spliced from its base costs little more than what's new" (
   }
 
   expect measure(base, target) <= allowance + 8 * pieces.size
+}
+
+test "one edit costs at most its new bytes plus 100" (drawn: Edit) {
+  expect measure(drawn.base(), drawn.target()) <= drawn.new_bytes().size + 100
 }
 
 test "an identical file, an empty one and a run of zeros cost a few bytes" {

@@ -20,3 +20,33 @@ pub fn voxel_bottle() -> List<u8> {
     u8((radius - 3) * (radius - 3) <= x * x + y * y <= radius * radius)
   })
 }
+
+data Run { byte: u8, size: u8 }
+type Runs = List<Run> where it.size <= 6
+type Thousandths = Int where 0 <= it <= 1000
+
+// A base that repeats two layers, and one stretch of it to replace. Either stretch may be empty.
+pub data Edit {
+  body: Runs,
+  shoulder: Runs,
+  layers: Int where 1 <= it <= 30,
+  start: Thousandths,
+  removed: Thousandths,
+  new_runs: Runs,
+  new_noise: Int where 0 <= it <= 20_000,
+}
+
+fn layer(runs: [Run]) -> List<u8> { runs.flat_map(run => List.filled(run.size, run.byte)) }
+
+pub fn Edit.base(self) -> List<u8> {
+  concat(List.filled(@layers, layer(@body)) + List.filled(@layers, layer(@shoulder)))
+}
+
+pub fn Edit.new_bytes(self) -> List<u8> { layer(@new_runs) + noise(1, @new_noise) }
+
+pub fn Edit.target(self) -> List<u8> {
+  base = @base()
+  start = base.size * @start / 1000
+  end = start + (base.size - start) * @removed / 1000
+  concat([base[..start], @new_bytes(), base[end..]])
+}
