@@ -16,6 +16,9 @@ const blocks_per_extra = 4
 // The most bytes that the search passes over at a time, in a stretch where nothing matches.
 const max_skip = 31
 
+// The most that one edit may cost, beyond its new bytes.
+const max_edit_overhead = 100
+
 // A base with an index of its blocks, which can be compared with any number of targets.
 pub type Differ { pub readonly base: [u8], slots: List<Size> }
   claim not @slots.is_empty()
@@ -56,6 +59,39 @@ pub fn Differ.difference(self, target: [u8]) -> List<u8> {
 
   matches = @matches(target)
   proof delta.encoding_means_target(matches, @base, target, 0)
+  searched = delta.encode(target, matches)
+
+  // Where the contents repeat, the search can line up with the wrong copy of them, time after time.
+  (head, tail) = shared_ends(@base, target)
+  if searched.size <= target.size - head - tail + max_edit_overhead { return searched }
+  replace_middle(@base, target, head, tail)
+}
+
+// Returns how many bytes are the same at the start, and how many others at the end.
+fn shared_ends(base: [u8], target: [u8]) -> (Size, Size) {
+  claim keeps_ends(base, target, result.0, result.1)
+  claim every head: Size {
+    every tail: Size {
+      if keeps_ends(base, target, head, tail) { head + tail <= result.0 + result.1 }
+    }
+  }
+
+  start = base.common_prefix(target).size
+  (start, base[start..].common_suffix(target[start..]).size)
+}
+
+// Returns a difference that copies the base's two ends, and inserts all that's between them.
+fn replace_middle(base: [u8], target: [u8], head: Size, tail: Size) -> List<u8> {
+  proved require keeps_ends(base, target, head, tail)
+  claim delta.meaning(base, result) == target
+  claim result.size <= target.size - head - tail + max_edit_overhead
+
+  matches = [
+    Match { at: 0, source: 0, size: head },
+    Match { at: target.size - tail, source: base.size - tail, size: tail },
+  ]
+
+  proof delta.encoding_means_target(matches, base, target, 0)
   delta.encode(target, matches)
 }
 
