@@ -4,7 +4,7 @@ import server/scenarios {
   CommandResult, check_all_or_nothing, check_concurrent, main_host, read_file_bytes, run_command,
   write_file,
 }
-import ./samples { bottle, voxel_bottle }
+import ./samples { bottle, noise, voxel_bottle }
 
 // Runs a command on the store, which has to succeed without a warning. Returns what it printed.
 fn ok(command: Str) -> Text {
@@ -154,6 +154,18 @@ test "three bytes more or fewer in a voxel bottle cost little" with scenarios {
     _ = ok("add voxels variant")
     expect stored_size("variant") <= inserted.size + 100
     expect retrieved("variant") == contents_of("variant")
+  })
+}
+
+test "a solid block is still a base once it's engraved" with scenarios {
+  block = List.filled(50_000, u8(1))
+  with_store(() => {
+    write_file("block", block)
+    write_file("engraved", concat([block[..1000], noise(1, 5000), block[1000..]]))
+    _ = ok("add round block square engraved")
+    expect stored_size("engraved") <= 5100
+    _ = ok("repack")
+    expect stored_size("block") + stored_size("engraved") <= 55_100
   })
 }
 
