@@ -2,7 +2,7 @@
 import system { FakeDisk }
 import ./changes
 import ./repack
-import ./samples { bottle }
+import ./samples { Edit, bottle }
 
 with Fs, Disk, FileInfo, FileControl = FakeDisk.new()
 
@@ -102,6 +102,12 @@ test "the rules hold after every step of any history" (actions: List<Action>) {
       expect sealed.get_or_insert(number, contents) == contents
     }
   }
+}
+
+test "an edit that keeps half of a file is stored in its new bytes plus 100" (drawn: Edit) {
+  modest = Edit { ..drawn, removed: drawn.removed / 2 }
+  _ = live_through([:add(:a, :raw(modest.base())), :add(:b, :raw(modest.target()))])
+  expect load("store").entry("b").extent.size <= modest.new_bytes().size + 100
 }
 
 data Pack { number: Size, contents: List<u8> }
