@@ -1,5 +1,12 @@
 # Notes
 
+## Open questions
+- **Must `add` always find the file that an edit was made to?** Here rule 7 is about the base that's
+  chosen, and choosing is still a search. `add` measures the four files whose samples are most alike.
+  If there are fewer, it looks at the four whole copies nearest in size too, and measures those whose
+  shared ends come to 4 KB, or half of the smaller file. So it can miss the edited file, say among five
+  with the same samples. To be sure, it would have to rebuild every stored file for each new one.
+
 ## Rules that must always hold
 1. Every file comes back byte for byte. If the disk has damaged it, I'm told, and get no wrong bytes.
 2. No file takes more steps to get back than I allow, and a favorite no more than favorites may.
@@ -7,6 +14,8 @@
 4. A difference is used only when it's smaller than the whole file.
 5. A crash, a full disk or a second command never leaves a change half made.
 6. A sealed pack is never changed, and is only deleted once no file needs it.
+7. If a file is its base with one stretch inserted, deleted or replaced, its difference takes at most
+   the new bytes plus 100.
 
 ## Other rules
 - A step is one difference applied, so a whole copy takes 0. Each store has its own limits: 4 steps

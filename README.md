@@ -43,6 +43,8 @@ On four cores, 300 files of 20 MB (6 GB) took about 30 s to add and 30 s to repa
 ## What's proved
 The proofs know a file by its size and its SHA-256, and trust Stet's library to do what it says.
 - Applying a difference to its base gives back exactly the file that it was made from.
+- If a file is its base with one stretch inserted, deleted or replaced, its difference takes at most
+  the new bytes plus 100. Finding that base among the stored files is only tested (see NOTES.md).
 - The bytes that any command appends to a pack for a file are that file, or a difference that rebuilds
   it from the base that its entry names. The entry points to where they were appended.
 - In any catalog, every file leads through its bases to a whole copy within its limit, and every

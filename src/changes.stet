@@ -1,8 +1,8 @@
 // The changes that are made a file at a time, between repacks.
 import cores
 import sha256
-import ./catalog { Catalog, Design, Entry, is_orphan }
-import ./differ { Differ }
+import ./catalog { Catalog, Design, Entry, Extent, is_orphan }
+import ./differ { Differ, max_edit_overhead }
 import ./pack
 import ./problem { Problem }
 import ./sketch { Sketch }
@@ -10,6 +10,9 @@ import ./store { Store }
 
 // How many of its nearest relatives a file is measured against.
 const candidate_count = 4
+
+// Unrelated files may share a header and a footer, but those are taken to be shorter than this.
+const boilerplate_size = 4096
 
 // Adding the same bytes under the same name again does nothing, unless it can mend a damaged file.
 pub fn add(edit store: Store, name: Str, contents: [u8]) {
@@ -126,7 +129,7 @@ fn place(
     other == name or store.catalog.files.get(other) == (old store.catalog.files).get(other)
   }
 
-  candidates = candidate_bases(store.catalog, design.sketch, max_depth, leaving)
+  candidates = candidate_bases(store, design.sketch, contents, max_depth, leaving)
   match smallest_difference(store, candidates, design, contents) {
     some((base, difference)) => store.put(name, design, base, difference)
     none => store.put(name, design, none, contents)
@@ -174,19 +177,43 @@ fn smallest_difference(
 }
 
 fn candidate_bases(
-  catalog: Catalog,
+  store: Store,
   sketch: Sketch,
+  contents: [u8],
   max_depth: Size,
   leaving: Set<Text>,
 ) -> List<Text> {
-  claim every name in result {
-    catalog.files.get(name) is some(entry) and entry.depth < max_depth and not leaving.has(name)
+  claim if succeeds {
+    every name in result {
+      store.catalog.files.get(name) is some(entry)
+        and entry.depth < max_depth
+        and not leaving.has(name)
+    }
   }
 
-  names = catalog.files.keys()
-    .filter(name => catalog.files[name].depth < max_depth and not leaving.has(name))
-  relatives = sketch.relatives(names.map(name => catalog.files[name].design.sketch))
-  relatives.first_items(candidate_count).map(position => names[position])
+  files = store.catalog.files
+  names = files.keys().filter(name => files[name].depth < max_depth and not leaving.has(name))
+  relatives = sketch.relatives(names.map(name => files[name].design.sketch))
+  sampled = relatives.first_items(candidate_count).map(position => names[position])
+  if sampled.size == candidate_count { return sampled }
+
+  // A repetitive file has few samples, and one edit can displace them all. It leaves the ends
+  // alone.
+  nearest_in_size = names
+    .filter(name => files[name].base is none and not sampled.has(name))
+    .sorted_by(name => (files[name].design.size - contents.size).abs())
+  sampled + nearest_in_size.first_items(candidate_count)
+    .filter(name => has_same_ends(store.folder, files[name].extent, contents))
+}
+
+// Whether a whole copy starts and ends enough like these contents to be a likely relative.
+fn has_same_ends(folder: Path, whole: Extent, contents: [u8]) -> Bool {
+  size = min(whole.size, boilerplate_size)
+  end_offset = Size.of(whole.offset + whole.size - size) else return false
+  start = pack.read(folder, Extent { ..whole, size }) else return false
+  end = pack.read(folder, Extent { ..whole, offset: end_offset, size }) else return false
+  shared = start.common_prefix(contents).size + end.common_suffix(contents).size
+  shared > max_edit_overhead and shared >= min(min(whole.size, contents.size) / 2, boilerplate_size)
 }
 
 // Returns none if the base is damaged, since that shouldn't stop another file from being saved.

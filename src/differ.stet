@@ -17,7 +17,7 @@ const blocks_per_extra = 4
 const max_skip = 31
 
 // The most that one edit may cost, beyond its new bytes.
-const max_edit_overhead = 100
+pub const max_edit_overhead = 100
 
 // A base with an index of its blocks, which can be compared with any number of targets.
 pub type Differ { pub readonly base: [u8], slots: List<Size> }
