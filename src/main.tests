@@ -388,6 +388,76 @@ test "a draft only makes leftovers of the packs that its own change wrote" with 
   })
 }
 
+// The files in the store's folder, by name.
+type Backup = Map<Text, List<u8>>
+
+// Copies the folder while a change has begun its draft and has no pack yet. The change then ends.
+fn back_up_during_a_change() -> Backup {
+  main_host().run_function(() => {
+    var backup: Backup = Map()
+    store.change("store", (edit _) => {
+      backup = Map.of(io.list_names("store"), name => (name, io.read("store/{name}")))
+    })
+
+    backup
+  })
+}
+
+fn copy_over_store(backup: Backup) {
+  for name, contents in backup { write_file("store/{name}", contents) }
+}
+
+test "a backup with a draft, copied over the store, is refused like any older catalog"
+    with scenarios {
+  keeps_latest = each(true, false)
+  with_store(() => {
+    _ = ok("add round")
+    backup = back_up_during_a_change()
+    expect backup.has("catalog.draft-2")
+    for name in ["square", "capped", "sloped"] { _ = ok("add {name}") }
+    latest = contents_of("store/catalog")
+
+    copy_over_store(backup)
+    newer = ["000002.pack", "000003.pack", "000004.pack"]
+    expect_refusal("store verify", stale_message(newer.join(", ")))
+    expect_refusal("store favorite nope", stale_message(newer.join(", ")))
+
+    if keeps_latest {
+      write_file("store/catalog", latest)
+      for name in ["round", "square", "capped", "sloped"] {
+        expect retrieved(name) == contents_of(name)
+      }
+    } else {
+      for name in newer {
+        main_host().run_function(() => io.rename("store/{name}", "./{name}"))
+      }
+
+      _ = ok("add capped")
+      expect shape() == "capped<round round"
+    }
+
+    _ = ok("verify")
+    _ = ok("repack")
+    expect store_files() == [if keeps_latest { "000005.pack" } else { "000003.pack" }, "catalog"]
+  })
+}
+
+test "a killed change's draft doesn't cost the pack that took its number" with scenarios {
+  with_store(() => {
+    _ = ok("add round")
+    backup = back_up_during_a_change()
+    copy_over_store(backup)  // The folder is now as a kill would have left it.
+    _ = ok("add square")
+    latest = contents_of("store/catalog")
+
+    copy_over_store(backup)
+    expect_refusal("store repack", stale_message("000002.pack"))
+
+    write_file("store/catalog", latest)
+    for name in ["round", "square"] { expect retrieved(name) == contents_of(name) }
+  })
+}
+
 fn foreign_message(packs: Str) -> Text {
   "the catalog doesn't belong with {packs}. "
     + "Put the right catalog back, or move each such pack out of the store's folder"
