@@ -211,3 +211,55 @@ test "a power cut during a refused change doesn't make the catalog look old" {
   expect load("store").catalog.files.keys() == ["oval"]
   expect io.list_names("store") == ["000001.pack", "catalog"]
 }
+
+type Job = nothing | add_two | add_another | refused_add | repack
+
+fn Job.run(self) {
+  change("store", (edit store) => match self {
+    :nothing => {}
+    :add_another => changes.add(edit store, "cap", "a gold cap")
+    :repack => repack.repack(edit store, store.catalog.limits)
+    :add_two | :refused_add => {
+      for name in ["oval", "square"] { changes.add(edit store, name, name) }
+      if self is :refused_add { changes.add(edit store, "round", "other bytes") }
+    }
+  }) catch Problem(:name_taken(_)) {}
+}
+
+// Returns the files as they were after this many of the job's writes, or none if it made fewer.
+fn Job.run_and_back_up(self, moment: Size) -> Map<Text, List<u8>>? {
+  Disk.snapshot_at = moment
+  @run()
+  if Disk.has_snapshot() { Disk.at_snapshot().files } else { none }
+}
+
+test "whenever a backup was made, restoring it costs no pack that a later change wrote" {
+  set_time_limit(300s)
+  create("store", Limits { steps: 3, favorite_steps: 1 })
+  change("store", (edit store) => changes.add(edit store, "round", "a round bottle"))
+  (caught, moment) = (each(Job.add_two, Job.refused_add, Job.repack), each(0..=60))
+  backup = caught.run_and_back_up(moment) else return
+  expect moment < 60
+
+  was_killed = each(false, true)
+  if was_killed { Fs.files = backup }
+  caught_packs = pack.list("store")
+
+  // Doing the same again writes packs with the same numbers and the same seals.
+  each(Job.all).run()
+  expect io.list_names("store").size == load("store").catalog.packs().size + 1
+
+  for path, contents in backup { Fs.files[path] = contents }
+  newer = pack.list("store").filter(number => number >= load("store").next_pack)
+  if newer.all(number => caught_packs.has(number)) { return }
+
+  packs = packs_on_disk()
+  for _ in 0..2 {
+    expect load("store").find_damage() fails Problem(:stale_catalog(named))
+      and named == newer.map(pack.file_name)
+    expect Job.repack.run() fails Problem(:stale_catalog(named))
+      and named == newer.map(pack.file_name)
+  }
+
+  expect packs_on_disk() == packs
+}
