@@ -6,16 +6,22 @@
   If there are fewer, it looks at the four whole copies nearest in size too, and measures those whose
   shared ends come to 4 KB, or half of the smaller file. So it can miss the edited file, say among five
   with the same samples. To be sure, it would have to rebuild every stored file for each new one.
+- **Does rule 8 cover a restore that leaves no newer pack,** as when the only later change was a
+  `favorite`? Here it doesn't. The folder is then just as it was at the backup, so changes go on from
+  that catalog, and a `remove` or `repack` deletes the packs that it frees. The backup still has them.
 
 ## Rules that must always hold
 1. Every file comes back byte for byte. If the disk has damaged it, I'm told, and get no wrong bytes.
 2. No file takes more steps to get back than I allow, and a favorite no more than favorites may.
 3. Deleting a file never strands another that was based on it.
 4. A difference is used only when it's smaller than the whole file.
-5. A crash, a full disk or a second command never leaves a change half made.
+5. A crash, a full disk or a second command never leaves a change half made. A change that's killed in
+   this release leaves me nothing to clear by hand.
 6. A sealed pack is never changed, and is only deleted once no file needs it.
 7. If a file is its base with one stretch inserted, deleted or replaced, its difference takes at most
    the new bytes plus 100.
+8. No restored backup leads the program to delete a pack that the latest catalog needs, except that if
+   the only newer packs are those of the very change that the backup caught, it may count as killed.
 
 ## Other rules
 - A step is one difference applied, so a whole copy takes 0. Each store has its own limits: 4 steps
@@ -39,9 +45,10 @@
   delete it. One repack gives it seals.
 - `report` is refused if a pack is missing or too short for its files. It doesn't count unused packs.
 - A removed file's bytes stay on the disk until the next repack, if others share its pack.
-- A change that's killed, or can't write its catalog, leaves a `catalog.draft-N` file, which lets the
-  next change delete its packs. If there's none, as after a kill of the first release, the refusal
-  lists those packs, and they have to be moved away by hand.
+- A killed change leaves a `catalog.draft-N` file with its packs' seals, and maybe `.pack.staged` files.
+  The next change deletes its packs, and then every draft and staged file, even those from a backup.
+- If any newer pack isn't shown to be that draft's, as after a kill of an earlier release, the catalog
+  counts as older. The refusal names all the newer packs, and keeps them, the drafts and the staged files.
 - An old pack that no file uses any more is kept while the store is damaged, unless this change freed it.
 - A store whose catalog is read-only can't be changed.
 - A repack needs room for the new pack beside the old ones. It makes every difference again, so the

@@ -40,6 +40,16 @@ each new pack gets the usual permissions.
 On four cores, 300 files of 20 MB (6 GB) took about 30 s to add and 30 s to repack, and ended up in
 134 MB. Getting one back took 0.04 s. Each core holds a few whole files in memory, there 360 MB in all.
 
+## Backups
+Back up the whole folder, and **restore it into an empty folder**. Copied over a live store, a backup
+brings an older catalog, so `verify` and every change are refused, name the newer packs and delete
+none. Put the latest catalog back, or move those packs away. That protection has limits:
+- If the backup caught a change, running or killed, and the only newer packs are that very change's,
+  it may count as killed. The next change then deletes them, even if it had finished or was run again.
+- A killed change's pack numbers are used again. If the backup has such a pack, the copying itself
+  overwrites the later pack of that name.
+- If there's no newer pack, nothing shows that the catalog is older, and the store goes on from it.
+
 ## What's proved
 The proofs know a file by its size and its SHA-256, and trust Stet's library to do what it says.
 - Applying a difference to its base gives back exactly the file that it was made from.
@@ -58,10 +68,10 @@ The proofs know a file by its size and its SHA-256, and trust Stet's library to 
   been synced and renamed into place. Those bytes read back as the same catalog.
 - A pack is only written after its name was found to be free.
 - A pack is only deleted after a catalog that doesn't use it has been saved, or as a leftover that the
-  loaded catalog doesn't use. If it's newer than that catalog, this takes the draft of an unsaved
-  change, and no draft is begun while there's such a pack. So an older catalog can't cost you a newer
-  pack, unless a draft is put back with it (see NOTES.md). If it's older, `verify`'s check has to pass
-  first. `verify` only succeeds if that check passes.
+  loaded catalog doesn't use. If it's newer than that catalog, every such pack must have been found to
+  end with the seal that a change's draft gives for it, and to have no staged twin. `verify` asks the
+  same of them. Writing and reading a draft's seals is only tested. If it's older, `verify`'s check has
+  to pass first. `verify` only succeeds if that check passes.
 - That check only passes if the seal of every pack in use was checked, and passed. That checking a seal
   finds damage, and that every file is rebuilt, is only tested.
 - A saved catalog has a seal for each new pack. No pack is deleted until each one with a recorded seal
@@ -82,6 +92,8 @@ The proofs know a file by its size and its SHA-256, and trust Stet's library to 
 - That a command happens whole or not at all through a kill, a power cut or a failing disk, and that
   two commands at once act as if they took turns. A stalled pipe into `add` or out of `get` holds up
   no other command.
+- That a backup from any moment of a change, copied over the store, costs no later change's pack, and
+  that a killed change leaves nothing to clear by hand.
 - That a pack's number leads to the right file, when it's written, read or deleted.
 - That sampling finds the relatives, that differences and trees are small, that repacking under the
   same limits never stores the files in more bytes, and that the report's figures are right.

@@ -27,13 +27,16 @@ claim never uses files except [
   pack.Writer.append,
   pack.remove,
   store.begin_draft,
+  store.record_seal,
   store.commit,
-  store.discard_draft,
+  store.discard_drafts,
   store.save,
 ]
 
 claim never uses io.save_or_print except [get]
 claim never uses pack.remove except [store.change]
+claim never uses pack.withdraw except [store.change]
+claim never uses io.rename except [pack.rename, store.commit]
 claim never uses store.change except [add, remove, set_favorites, repack_store]
 claim never uses store.save except [store.create, store.change]
 

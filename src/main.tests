@@ -375,7 +375,7 @@ test "a draft only makes leftovers of the packs that its own change wrote" with 
     newer = contents_of("store/catalog")
 
     // This is what a killed change leaves.
-    write_file("store/catalog.draft-2", "")
+    write_file("store/catalog.draft-2", contents_of("store/000001.pack").last_items(32))
     write_file("store/000002.pack", contents_of("store/000001.pack"))
     _ = ok("verify")
 
@@ -385,6 +385,21 @@ test "a draft only makes leftovers of the packs that its own change wrote" with 
     write_file("store/catalog", newer)
     _ = ok("favorite round")
     expect store_files() == ["000001.pack", "catalog"]
+  })
+}
+
+test "an earlier release's draft shows nothing about a newer pack, which is kept" with scenarios {
+  with_store(() => {
+    _ = ok("add round")
+    older = contents_of("store/catalog")
+    _ = ok("add square")
+
+    // Its draft was empty until the new catalog was written into it.
+    write_file("store/catalog.draft-2", contents_of("store/catalog")[..each(0, 512)])
+    write_file("store/catalog", older)
+    expect_refusal("store verify", stale_message("000002.pack"))
+    expect_refusal("store add capped", stale_message("000002.pack"))
+    expect store_files() == ["000001.pack", "000002.pack", "catalog", "catalog.draft-2"]
   })
 }
 

@@ -19,20 +19,47 @@ fn number_of(name: Str) -> Size? {
 
 fn path(folder: Path, number: Size) -> Path { "{folder}/{file_name(number)}" }
 
+// A pack has this name before it takes its own, and again if its change is undone.
+fn staged_path(folder: Path, number: Size) -> Path { "{folder}/{file_name(number)}.staged" }
+
 // A pack that's being written.
 pub unique type Writer { number: Size, out: file_changes.Writer, seal: Sha256 }
 
-// Writes a new pack from what `fill` appends.
-pub fn write<E>(folder: Path, number: Size, fill: fn(edit Writer) fails E | io.Error) {
-  target = path(folder, number)
-  if io.exists(target) { fail io.error(target, :exists) }
-  file_changes.save_by_writer(target, (edit out) => {
+// Writes a new pack from what `fill` appends. It stays staged until `record` has taken its seal.
+// Its bytes are synced, but its name only lasts once the folder is.
+pub fn write<E>(
+  folder: Path,
+  number: Size,
+  record: fn([u8]) fails io.Error,
+  fill: fn(edit Writer) fails E | io.Error,
+) {
+  staged = staged_path(folder, number)
+  if io.exists(staged) { fail io.error(staged, :exists) }
+  var seal = [u8(0); seal_size]
+  file_changes.save_by_writer(staged, (edit out) => {
     var writer = Writer { number, out: out.take(), seal: Sha256.new() }
     _ = writer.append(header)
     fill(edit writer)
-    writer.out.add(writer.seal.digest())
+    seal = writer.seal.digest()
+    writer.out.add(seal)
     out = writer.out.take()
   })
+
+  record(seal)
+  rename(staged, path(folder, number))
+}
+
+// Makes a pack a staged one again.
+pub fn withdraw(folder: Path, number: Size) {
+  rename(path(folder, number), staged_path(folder, number))
+}
+
+// `io.rename_new` won't do, since on some disks a kill can leave both names.
+fn rename(from: Path, to: Path) {
+  claim before io.rename(_, target, _) { last io.exists(target) returned false }
+
+  if io.exists(to) { fail io.error(to, :exists) }
+  io.rename(from, to, durable: false)
 }
 
 // Returns where the bytes went.
@@ -83,6 +110,14 @@ fn open(folder: Path, number: Size) -> io.File? {
 // Returns the numbers of the packs in a folder.
 pub fn list(folder: Path) -> List<Size> {
   io.list_names(folder).filter_map(name => number_of(name))
+}
+
+pub fn list_staged(folder: Path) -> List<Size> {
+  io.list_names(folder).filter_map(name => number_of(try name.strip_suffix(".staged")))
+}
+
+pub fn remove_staged(folder: Path, number: Size) {
+  io.remove(staged_path(folder, number), durable: false)
 }
 
 // The removal isn't synced. If a power cut brings the pack back, the next change removes it again.

@@ -5,7 +5,12 @@ with Fs, Disk, FileInfo, FileControl = FakeDisk.new()
 fn write_parts(parts: [List<u8>]) -> List<Extent> {
   io.make_folders("store")
   var extents = List<Extent>()
-  write("store", 7, (edit writer) => for part in parts { extents.push(writer.append(part)) })
+  write(
+    "store",
+    7,
+    _ => {},
+    (edit writer) => for part in parts { extents.push(writer.append(part)) },
+  )
   extents
 }
 
@@ -31,10 +36,15 @@ test "a sealed pack can't be written over" {
 
 test "a pack whose filling fails leaves nothing behind" {
   io.make_folders("store")
-  expect write("store", 7, (edit writer) => {
-    _ = writer.append("a cap")
-    fail io.error("round.obj", :missing)
-  }) fails io.Error { reason: :missing, .. }
+  expect write(
+    "store",
+    7,
+    _ => {},
+    (edit writer) => {
+      _ = writer.append("a cap")
+      fail io.error("round.obj", :missing)
+    },
+  ) fails io.Error { reason: :missing, .. }
 
   expect io.list_names("store").is_empty()
 }

@@ -23,9 +23,8 @@ pub fn repack(edit store: Store, limits: Limits) {
   links = links_in_order(names, placements)
 
   source = copy store
-  number = store.new_pack_number()
-  pack.write(source.folder, number, (edit writer) => {
-    store.catalog = pack_files(source, links, limits, edit writer)
+  store.write_pack((edit writer, edit catalog) => {
+    catalog = pack_files(source, links, limits, edit writer)
   })
 }
 

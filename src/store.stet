@@ -4,8 +4,9 @@
 // catalog. Only then does it remove the packs that are no longer used. So wherever it stops, the
 // catalog on disk has all that it needs.
 //
-// A pack that's newer than the catalog is only a leftover while that draft is there. Without one,
-// its change was saved, and someone has put an older catalog back.
+// A pack that's newer than the catalog may be a killed change's, or someone may have put an older
+// catalog back, even with a draft. To tell which, the draft records each pack's seal while the pack
+// is still staged. From then on, the folder has that pack, staged or not, for as long as the draft.
 import bytes { Bytes }
 import cores
 import file_changes
@@ -29,7 +30,15 @@ type Seals = Map<Size, List<u8>>
 
 Saved is Bytes { is_saved = true }
 
-pub type Store { pub readonly folder: Path, pub catalog: Catalog, next_pack: Size, seals: Seals }
+pub type Store {
+  pub readonly folder: Path,
+  pub catalog: Catalog,
+  next_pack: Size,
+  seals: Seals,
+
+  // The first pack that a change to the loaded catalog may write, which its draft is named for.
+  draft_number: Size,
+}
 
 pub fn create(folder: Path, limits: Limits) {
   // An empty catalog never replaces a store's.
@@ -45,7 +54,7 @@ pub fn create(folder: Path, limits: Limits) {
     fail Problem.not_empty(folder.display())
   }
 
-  save(Store { folder, catalog: Catalog(limits), next_pack: 1, seals: Map() })
+  save(Store { folder, catalog: Catalog(limits), next_pack: 1, seals: Map(), draft_number: 1 })
 }
 
 // Looks at a store while no other command can change it.
@@ -65,8 +74,17 @@ pub fn change<E>(folder: Path, work: fn(edit Store) fails E | Problem | io.Error
     }
   }
 
+  // A newer pack only goes if all of them were found to be an unsaved change's.
+  claim before pack.withdraw(_, withdrawn) {
+    last load returned loaded
+      and not loaded.catalog.needs_pack(withdrawn)
+      and was_found_unsaved(loaded, withdrawn)
+      and found_no_later_pack(loaded)
+  }
+
   // Nothing is removed while a sound pack has the number of one that this catalog sealed otherwise.
   claim before pack.remove(_, _) { last load returned loaded and found_no_foreign_pack(loaded) }
+  claim before pack.withdraw(_, _) { last load returned loaded and found_no_foreign_pack(loaded) }
 
   // The catalog keeps the seals that it had, and gains one for each number that was handed out.
   claim before commit(_, saved) {
@@ -75,7 +93,7 @@ pub fn change<E>(folder: Path, work: fn(edit Store) fails E | Problem | io.Error
       and every number in loaded.next_pack..saved.next_pack { saved.seals.has(number) }
   }
 
-  // A draft makes leftovers of the newer packs, so it's only begun when there are none.
+  // No change begins while there's a pack that's newer than its catalog.
   claim before begin_draft(store) {
     any pack.list(listed) returned numbers {
       listed == folder and every number in numbers { number < store.next_pack }
@@ -93,7 +111,7 @@ pub fn change<E>(folder: Path, work: fn(edit Store) fails E | Problem | io.Error
   draft = begin_draft(before)
   var after = copy before
   work(edit after) catch e {
-    discard_draft(before) catch cleanup { Log.line("bottles: couldn't clean up: {cleanup}") }
+    discard_drafts(before) catch cleanup { Log.line("bottles: couldn't clean up: {cleanup}") }
     fail e
   }
 
@@ -109,52 +127,132 @@ pub fn change<E>(folder: Path, work: fn(edit Store) fails E | Problem | io.Error
   }
 }
 
-// A draft is named for the first pack that its change may write, so it can't vouch for older ones.
-fn draft_path(store: Store) -> Path { "{store.folder}/catalog.draft-{store.next_pack}" }
+fn draft_path(folder: Path, number: Size) -> Path { "{folder}/catalog.draft-{number}" }
 
-type Draft { path: Path, file: io.File }
-  claim @file.name == @path.display()
+fn list_drafts(folder: Path) -> List<Size> {
+  io.list_names(folder).filter_map(name => {
+    digits = try name.strip_prefix("catalog.draft-")
+    Size.of(try digits.parse_digits(10))
+  })
+}
 
-fn begin_draft(store: Store) -> Draft {
+fn begin_draft(store: Store) -> Path {
   // A rename would replace even a catalog that its owner has made read-only.
   _ = io.open_to_write(catalog_path(store.folder), create: false)
 
-  path = draft_path(store)
-  file = io.create_new(path, replacing: catalog_path(store.folder))
+  draft = draft_path(store.folder, store.draft_number)
+  _ = io.create_new(draft, replacing: catalog_path(store.folder))
   io.sync(store.folder)  // No pack may survive a power cut that its draft doesn't.
-  Draft { path, file }
+  draft
 }
 
-fn commit(draft: Draft, store: Store) {
-  // What replaces the catalog has been synced, and reads back as this store's.
-  claim io.File.add.calls.size <= 1
-  claim before io.File.add(file, sealed) {
-    file.name == draft.file.name
-      and any encode(saved) returned encoded { saved == store.saved() and encoded == sealed }
+fn record_seal(draft: Path, seal: [u8]) {
+  file = io.open_to_write(draft, create: false)
+  file.add(seal)
+  file.sync()
+}
+
+// A draft is its packs' seals end to end, from `first_pack` on, until `commit` makes it a catalog.
+fn seals_in_draft(draft: [u8], first_pack: Size) -> Map<Int, List<u8>> {
+  var seals = Map<Int, List<u8>>()
+  if decode(draft) is some(saved) {
+    for number, seal in saved.seals { seals[number] = seal }
+  } else {
+    for i in 0..draft.size / seal_size {
+      seals[first_pack + i] = draft[i * seal_size..][..seal_size]
+    }
   }
 
-  claim before io.rename(_, _, _) {
-    io.File.add returned _ and after io.File.add(_, _) returned _ { io.File.sync returned _ }
+  seals
+}
+
+// One rename saves the change and ends its draft, so no draft is left to list a saved pack.
+fn commit(draft: Path, store: Store) {
+  // What replaces the catalog has been synced, and reads back as this store's.
+  claim before io.rename(from, _, _) {
+    io.sync(store.folder) returned _
+      and last io.save(path, sealed, true) returned _
+      and path == from
+      and decode(sealed) == store.saved()
   }
 
   claim if succeeds {
-    io.rename(draft.path, catalog_path(store.folder), true) returned _
+    io.rename(draft, catalog_path(store.folder), true) returned _
   }
 
-  draft.file.add(encode(store.saved()))
-  draft.file.sync()
-  io.rename(draft.path, catalog_path(store.folder))
+  io.save(draft, encode(store.saved()))
+  io.sync(store.folder)  // The new packs' names have to last if the catalog does.
+  io.rename(draft, catalog_path(store.folder))
 }
 
-// Undoes a change that began from this catalog and wasn't saved, if there is one.
-fn discard_draft(store: Store) {
-  if not io.exists(draft_path(store)) { return }
-  for number in unused_packs(store) {
-    if number >= store.next_pack { pack.remove(store.folder, number) }
+// Undoes a change that began from this catalog and wasn't saved, if there is one, and clears away
+// any other draft that a backup has brought. Under an older catalog, it only refuses.
+fn discard_drafts(store: Store) {
+  for number in unsaved_packs(store) { pack.withdraw(store.folder, number) }
+  refuse_newer_packs(store)
+
+  // A power cut mustn't bring back a pack without its draft, or a draft without its packs.
+  drafts = list_drafts(store.folder)
+  if not drafts.is_empty() { io.sync(store.folder) }
+  for number in drafts { io.remove(draft_path(store.folder, number), durable: false) }
+
+  staged = pack.list_staged(store.folder)
+  if not staged.is_empty() { io.sync(store.folder) }
+  for number in staged { pack.remove_staged(store.folder, number) }
+}
+
+// Returns the packs that are newer than the catalog, but only if its draft accounts for them all.
+fn unsaved_packs(store: Store) -> List<Size> {
+  claim if succeeds {
+    every number in result {
+      not store.catalog.needs_pack(number) and was_found_unsaved(store, number)
+    }
   }
 
-  io.sync(store.folder)  // A power cut mustn't bring back a pack without its draft.
-  io.remove(draft_path(store), durable: false)
+  claim if succeeds and not result.is_empty() { found_no_later_pack(store) }
+
+  newer = unused_packs(store).filter(number => number >= store.next_pack)
+  if newer.is_empty() { return [] }
+
+  path = draft_path(store.folder, store.draft_number)
+  draft = io.read(path) catch io.Error { reason: :missing, .. } { return [] }
+  seals = seals_in_draft(draft, store.draft_number)
+  staged = pack.list_staged(store.folder)
+  for number in newer {
+    seal = pack.read_seal(store.folder, number) else return []
+
+    // If the draft's pack is still staged, then a later change has written the same bytes again.
+    if seals.get(number) != seal or staged.has(number) { return [] }
+  }
+
+  newer
+}
+
+// Whether a newer pack has the seal that the draft gives for its number, and no staged twin.
+spec fn was_found_unsaved(store: Store, number: Size) -> Bool {
+  number >= store.next_pack
+    and (any pack.list_staged(_) returned staged { not staged.has(number) })
+    and any io.read(path, _) returned draft {
+      path == draft_path(store.folder, store.draft_number)
+        and any seals_in_draft(parsed, first_pack) returned seals {
+          parsed == draft
+            and first_pack == store.draft_number
+            and any pack.read_seal(_, checked) returned some(seal) {
+              checked == number and seals.get(number) == seal
+            }
+        }
+    }
+}
+
+// Whether the folder was found to have no pack that a later change may have saved.
+spec fn found_no_later_pack(store: Store) -> Bool {
+  any pack.list(listed) returned numbers {
+    listed == store.folder and every number in numbers {
+      number < store.next_pack
+        or store.catalog.needs_pack(number)
+        or was_found_unsaved(store, number)
+    }
+  }
 }
 
 fn remove_freed_packs(before: Store, after: Store) {
@@ -167,8 +265,7 @@ fn remove_freed_packs(before: Store, after: Store) {
 // Removes what a change has left behind if it failed or was killed.
 fn clean_up(store: Store) {
   _ = file_changes.remove_temps(store.folder)
-  discard_draft(store)
-  refuse_newer_packs(store)
+  discard_drafts(store)
 
   // If this catalog's own packs don't hold its files, an unused one may have their only copies.
   unused = unused_packs(store).filter(number => number < store.next_pack)
@@ -215,16 +312,13 @@ fn unused_packs(store: Store) -> List<Size> {
   pack.list(store.folder).filter(number => not used.has(number))
 }
 
-// The catalog's word isn't enough to make an unused pack a leftover. A newer pack also needs the
-// draft of an unsaved change, and an older one needs the rest of the store to be found intact.
+// The catalog's word isn't enough to make an unused pack a leftover. It has to be older than the
+// catalog, and the rest of the store has to be found intact.
 spec fn is_leftover(store: Store, number: Size) -> Bool {
   not store.catalog.needs_pack(number)
-    and if number >= store.next_pack {
-      any io.exists(path) returned true { path == draft_path(store) }
-    } else {
-      any Store.find_damage(checked) returned damage {
-        identical(checked, store) and damage.is_empty()
-      }
+    and number < store.next_pack
+    and any Store.find_damage(checked) returned damage {
+      identical(checked, store) and damage.is_empty()
     }
 }
 
@@ -248,7 +342,13 @@ fn load(folder: Path) -> Store {
   }
 
   saved = decode(sealed) else fail Problem.damaged_catalog
-  Store { folder, catalog: saved.catalog, next_pack: saved.next_pack, seals: saved.seals }
+  Store {
+    folder,
+    catalog: saved.catalog,
+    next_pack: saved.next_pack,
+    seals: saved.seals,
+    draft_number: saved.next_pack,
+  }
 }
 
 fn save(store: Store) {
@@ -309,10 +409,17 @@ pub fn Store.get_if_intact(self, name: Str) -> List<u8>? {
   @get(name) catch Problem(:damaged_file(_)) { return none }
 }
 
-// A pack that's written with this number is kept if the catalog refers to it when the change ends.
-pub fn Store.new_pack_number(edit self) -> Size {
+// Writes a new pack, which is kept if the catalog refers to it when the change ends.
+pub fn Store.write_pack<E>(edit self, fill: fn(edit pack.Writer, edit Catalog) fails E | io.Error) {
+  (folder, number) = (@folder, @next_pack)
+  draft = draft_path(folder, @draft_number)
   @next_pack += 1
-  @next_pack - 1
+  pack.write(
+    folder,
+    number,
+    seal => record_seal(draft, seal),
+    (edit writer) => fill(edit writer, edit @catalog),
+  )
 }
 
 // Stores one file in a pack of its own. The payload is its difference from the base, if it has one.
@@ -329,9 +436,8 @@ pub fn Store.put(edit self, name: Str, design: Design, base: Text?, payload: [u8
     other == name or @catalog.files.get(other) == (old @catalog.files).get(other)
   }
 
-  number = @new_pack_number()
-  pack.write(@folder, number, (edit writer) => {
-    append_file(edit writer, edit @catalog, name, design, base, payload)
+  @write_pack((edit writer, edit catalog) => {
+    append_file(edit writer, edit catalog, name, design, base, payload)
   })
 }
 
@@ -389,8 +495,10 @@ pub fn Store.find_damage(self) -> List<Problem> {
     every _, entry in @catalog.files { was_found_intact(@folder, entry.extent.pack) }
   }
 
+  claim if succeeds { found_no_later_pack(self) }
+
   refuse_foreign_packs(self)
-  if not io.exists(draft_path(self)) { refuse_newer_packs(self) }
+  if unsaved_packs(self).is_empty() { refuse_newer_packs(self) }
   var damage = List<Problem>()
   numbers = @catalog.packs().keys().sorted()
   for done, number in numbers {

@@ -199,7 +199,7 @@ test "whichever packs have broken seals, just those are found" {
 
 test "a power cut during a refused change doesn't make the catalog look old" {
   create("store", Limits { steps: 3, favorite_steps: 1 })
-  Disk.power_loss_after = each(0..20)
+  Disk.power_loss_after = each(0..30)
   expect change("store", (edit store) => {
     changes.add(edit store, "round", "a round bottle")
     changes.add(edit store, "round", "a square one")
@@ -251,7 +251,13 @@ test "whenever a backup was made, restoring it costs no pack that a later change
 
   for path, contents in backup { Fs.files[path] = contents }
   newer = pack.list("store").filter(number => number >= load("store").next_pack)
-  if newer.all(number => caught_packs.has(number)) { return }
+
+  // The change that the backup caught may count as killed, if the newer packs are all its own.
+  later = newer.filter(number => {
+    not caught_packs.has(number) and not backup.has("store/{pack.file_name(number)}")
+  })
+
+  if later.is_empty() { return }
 
   packs = packs_on_disk()
   for _ in 0..2 {
