@@ -169,6 +169,17 @@ test "a solid block is still a base once it's engraved" with scenarios {
   })
 }
 
+test "a shared header doesn't make a stranger a base" with scenarios {
+  with_store(() => {
+    for seed, name in ["vial", "flask"] {
+      write_file(name, concat(["#".repeat(300), noise(seed, 50_000)]))
+    }
+
+    _ = ok("add vial flask")
+    expect shape() == "flask vial"
+  })
+}
+
 test "a relative that's too deep is passed over" with scenarios {
   (limit, expected) = each((1, "capped<round round sloped<round"), (0, "capped round sloped"))
   with_store("--max-steps {limit}", () => {
