@@ -1,14 +1,12 @@
 # Notes
 
 ## Open questions
-- **Must `add` always find the file that an edit was made to?** Here rule 7 is about the base that's
-  chosen, and choosing is still a search. `add` measures the four files whose samples are most alike.
-  If there are fewer, it looks at the four whole copies nearest in size too, and measures those whose
-  shared ends come to 4 KB, or half of the smaller file. So it can miss the edited file, say among five
-  with the same samples. To be sure, it would have to rebuild every stored file for each new one.
-- **Does rule 8 cover a restore that leaves no newer pack,** as when the only later change was a
-  `favorite`? Here it doesn't. The folder is then just as it was at the backup, so changes go on from
-  that catalog, and a `remove` or `repack` deletes the packs that it frees. The backup still has them.
+- **Is a version "a file that I added" once `add` has been given its name and its bytes?** Here it is,
+  even if that `add` only mended it. So it outlasts its snapshots, as a favorite does, until it's removed.
+- **What should `forget` do with a version that a damaged file is based on?** That file can't be stored
+  in another way, and rule 3 forbids stranding it. If a remaining snapshot holds it, `forget` is refused,
+  as `remove` would be: mend it, or forget those snapshots together. Otherwise its base stays as an
+  ordinary file, with a warning, since `remove` and `forget` could each be waiting for the other.
 
 ## Rules that must always hold
 1. Every file comes back byte for byte. If the disk has damaged it, I'm told, and get no wrong bytes.
@@ -22,18 +20,27 @@
    the new bytes plus 100.
 8. No restored backup leads the program to delete a pack that the latest catalog needs, except that if
    the only newer packs are those of the very change that the backup caught, it may count as killed.
+9. Until I forget a snapshot, it checks out with exactly the paths and bytes that I saved, whatever I
+   save, add, remove, forget or repack meanwhile.
+10. Forgetting deletes only versions that no remaining snapshot holds, and never a favorite or a file
+    that I added.
 
 ## Other rules
 - A step is one difference applied, so a whole copy takes 0. Each store has its own limits: 4 steps
   unless its owner chooses otherwise, and 1 for a favorite.
 - A favorite's limit holds from the moment that a file becomes one, even if that costs space.
 - Saving a design again under the same name is refused unless the bytes are the same.
+- `add` may miss the best base, so rule 7 is about the base that's chosen. It measures the four files
+  whose samples are most alike. If there are fewer, it looks at the four whole copies nearest in size
+  too, and measures those whose shared ends come to 4 KB, or half of the smaller file.
+- A restored backup that leaves no newer pack counts as current. Changes go on from its catalog and its
+  snapshot numbers, and delete the packs that they free.
 - If the folder has a pack that was saved after its catalog, `verify` and every change are refused,
   until the latest catalog is back or that pack is moved away. `get` and `report` still run, if the
   packs that they need are there. It's the same with a catalog from another store, or from a copy that
   has since changed.
 - Each new pack gets the usual permissions of a new file, whatever the design or the old packs had.
-- A file is stored under the last part of its path, and names are compared exactly.
+- `add` stores a file under the last part of its path, and names are compared exactly.
 - If a command names several files and one is refused, it changes nothing.
 - `init` needs a new or empty folder.
 - `get -o` replaces the file that it names, but never writes inside the store's folder.
@@ -58,3 +65,18 @@
 - Adding a damaged file again mends it. A damaged file is never chosen as a base.
 - A repack is refused while any file is damaged, and so is removing a damaged file's base without it.
 - Only the catalog says what's in the packs, and it can't be rebuilt from them. Back up the whole folder.
+- `save` searches for a base as `add` does, and also measures a changed file against its version in the
+  latest snapshot, where the limits allow that base.
+- A file whose path and bytes match a version in any remaining snapshot shares it, and mends it if it's
+  damaged. A version that has outlasted its snapshots is an ordinary file, and isn't shared.
+- Snapshots count from 1, and no number is used again. A refused save uses none.
+- A save is refused for a link, pipe, socket or device below its folder, anything unreadable, a path
+  that isn't UTF-8 (even an empty folder's), or a folder that is the store or inside it. So is one
+  whose new version's name is taken, even by the same bytes. The folder itself may be a link.
+- `save` reads one file at a time, so a file that's edited meanwhile is saved as it was at its turn.
+- A note can't have a tab or any of Unicode's line breaks. A path can, and `list` prints it as it is.
+- `remove` refuses a version that a snapshot holds, and names those snapshots.
+- A checkout appears whole or not at all. It's built in `.partial-tree-of-NAME` beside its folder, so
+  NAME has to be 17 bytes shorter than the disk allows. A kill can leave that behind, until the next
+  checkout that makes the same folder.
+- Checked-out files and folders get the usual permissions of new ones.
