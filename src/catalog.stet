@@ -1,7 +1,8 @@
-// The list of a store's files, and the trees that they form.
+// The list of a store's files, the trees that they form, and the snapshots that hold them.
 import bytes { Bytes }
 import sha256
 import ./delta
+import ./history { History }
 import ./sketch { Sketch }
 
 pub type Digest = [u8; 32]
@@ -39,7 +40,11 @@ pub data Entry {
 }
 
 // These claims are also tested on every catalog that's read from a disk.
-pub type Catalog { pub readonly limits: Limits, pub readonly files: Map<Text, Entry> }
+pub type Catalog {
+  pub readonly limits: Limits,
+  pub readonly files: Map<Text, Entry>,
+  pub readonly history: History = History(),
+}
   // No file is stranded: its base is here, and is nearer to a root, which rules out a cycle.
   claim every _, entry in @files {
     if entry.base is some(name) { @files.get(name) is some(base) and base.depth < entry.depth }
@@ -54,6 +59,10 @@ pub type Catalog { pub readonly limits: Limits, pub readonly files: Map<Text, En
     } else {
       entry.extent.size < entry.design.size
     }
+  }
+  // Every version that a snapshot holds is here.
+  claim every _, snapshot in @history.snapshots {
+    every _, name in snapshot.versions { @files.has(name) }
   }
 
 pub Catalog is Bytes
@@ -110,6 +119,7 @@ pub fn is_orphan(name: Str, entry: Entry, removed: Set<Text>) -> Bool {
 
 pub fn Catalog.remove(edit self, removed: Set<Text>) {
   proved require every name, entry in @files { not is_orphan(name, entry, removed) }
+  proved require every name in removed { not @history.holds(name) }
   claim every name: Text {
     if removed.has(name) {
       not @files.has(name)
@@ -119,6 +129,14 @@ pub fn Catalog.remove(edit self, removed: Set<Text>) {
   }
 
   @files.retain((name, _) => not removed.has(name))
+}
+
+pub fn Catalog.set_history(edit self, take history: History) {
+  proved require every _, snapshot in history.snapshots {
+    every _, name in snapshot.versions { @files.has(name) }
+  }
+
+  @history = history
 }
 
 // Makes each depth exact, since the files below one that has moved up are nearer to a root too.

@@ -1,3 +1,5 @@
+import ./history { Snapshot }
+
 fn whole(is_favorite: Bool = false) -> Entry {
   Entry {
     design: Design { size: 100, digest: [0; 32], sketch: Sketch([]), is_favorite },
@@ -61,11 +63,25 @@ test "once its dependents have moved, a file can go, and those below them settle
   expect catalog.files.map((name, entry) => "{name}{entry.depth}") == ["b0", "c1"]
 }
 
-data Unchecked is Bytes { limits: Limits, files: Map<Text, Entry> }
+data Unchecked is Bytes { limits: Limits, files: Map<Text, Entry>, history: History = History() }
 
 test "a saved catalog that breaks a rule can't be read" {
   var saved = Unchecked { limits: line().limits, files: line().files }
   expect bytes.try_decode<Catalog>(bytes.encode(saved)) == line()
   saved.files["b"] = each(based_on("x", 1), based_on("c", 1), based_on("a", 1, size: 100))
   expect bytes.try_decode<Catalog>(bytes.encode(saved)) is none
+}
+
+fn holding(name: Str) -> History {
+  var history = History()
+  versions = Map<Text, Text>.of_pairs([("round", name)])
+  history.record(Snapshot { time: Moment.epoch(), note: "", versions }, Set())
+  history
+}
+
+test "a saved catalog whose snapshot lacks a version can't be read" {
+  name = each("c", "x")
+  saved = Unchecked { limits: line().limits, files: line().files, history: holding(name) }
+  expect bytes.try_decode<Catalog>(bytes.encode(saved))?.history
+    == if name == "c" { holding("c") } else { none }
 }

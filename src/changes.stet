@@ -51,7 +51,13 @@ pub fn remove(edit store: Store, names: Set<Text>) {
 
   claim if succeeds { pack.write never failed }
 
-  for name in names { _ = store.entry(name) }
+  held = store.catalog.history.held_versions()
+  for name in names {
+    _ = store.entry(name)
+    if held.has(name) {
+      fail Problem.held(name, store.catalog.history.holders(Set.of([name])))
+    }
+  }
 
   // An orphan goes no deeper, so the files below it stay within their limits as they are.
   orphans = store.catalog.orphans(names)

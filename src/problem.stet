@@ -5,6 +5,7 @@ pub type Problem =
   | not_empty(folder: Text)
   | no_such_file(name: Text)
   | name_taken(name: Text)
+  | held(name: Text, snapshots: List<Int>)
   | output_in_store
   | damage_found
   | damaged_catalog
@@ -21,6 +22,9 @@ pub Problem is Shown {
       :no_such_file(name) => "\"{name}\" isn't in the store"
       :name_taken(name) =>
         "\"{name}\" is already stored with other contents. Choose a name with --as"
+      :held(name, snapshots) => "\"{name}\" can't be removed, since it's in "
+        + (if snapshots.size == 1 { "snapshot " } else { "snapshots " })
+        + snapshots.map(number => "{number}").join(", ")
       :output_in_store => "the output can't go in the store's own folder"
       :damage_found =>
         "the store is damaged. Add each damaged file again or remove it, and then repack"

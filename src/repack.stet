@@ -24,7 +24,9 @@ pub fn repack(edit store: Store, limits: Limits) {
 
   source = copy store
   store.write_pack((edit writer, edit catalog) => {
-    catalog = pack_files(source, links, limits, edit writer)
+    var packed = pack_files(source, links, limits, edit writer)
+    packed.set_history(source.catalog.history)
+    catalog = packed
   })
 }
 

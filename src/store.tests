@@ -1,6 +1,7 @@
 // Runs random histories on a store, beside a plain model of what it should hold.
 import system { FakeDisk }
 import ./changes
+import ./history { Snapshot }
 import ./repack
 import ./samples { Edit, bottle }
 
@@ -268,4 +269,22 @@ test "whenever a backup was made, restoring it costs no pack that a later change
   }
 
   expect packs_on_disk() == packs
+}
+
+test "a snapshot outlasts a repack, and keeps its versions from being removed" {
+  _ = live_through([:add(:a, :variant(0, 0)), :add(:b, :variant(0, 1))])
+  change("store", (edit store) => {
+    var history = store.catalog.history
+    for name in ["a", "b", "a"] {
+      versions = Map<Text, Text>.of_pairs([("round", name)])
+      history.record(Snapshot { time: Moment.epoch(), note: "", versions }, Set())
+    }
+
+    store.catalog.set_history(history)
+  })
+
+  Job.repack.run()
+  expect change("store", (edit store) => changes.remove(edit store, Set.of(["a"]))) fails Problem(
+    :held("a", numbers)
+  ) and numbers == [1, 3]
 }
