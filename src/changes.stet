@@ -1,7 +1,7 @@
 // The changes that are made a file at a time, between repacks.
 import cores
 import sha256
-import ./catalog { Catalog, Design, Entry, Extent, is_orphan }
+import ./catalog { Catalog, Design, Digest, Entry, Extent, is_orphan }
 import ./differ { Differ, max_edit_overhead }
 import ./pack
 import ./problem { Problem }
@@ -26,14 +26,24 @@ pub fn add(edit store: Store, name: Str, contents: [u8]) {
   }
 
   digest = sha256.sha256(contents)
-  if store.catalog.files.get(name) is some(present) {
-    if present.design.digest != digest or present.design.size != contents.size {
-      fail Problem.name_taken(name)
-    }
-
-    if store.get_if_intact(name) is none { store.put(name, present.design, none, contents) }
-    return
+  if store.catalog.files.has(name) {
+    mend(edit store, name, contents, digest)
+  } else {
+    insert(edit store, name, contents, digest)
   }
+}
+
+// Stores a file again if it's damaged. Any other contents than its own are refused.
+pub fn mend(edit store: Store, name: Str, contents: [u8], digest: Digest) {
+  proved require digest == sha256.sha256(contents)
+
+  design = store.entry(name).design
+  if design.digest != digest or design.size != contents.size { fail Problem.name_taken(name) }
+  if store.get_if_intact(name) is none { store.put(name, design, none, contents) }
+}
+
+pub fn insert(edit store: Store, name: Str, contents: [u8], digest: Digest) {
+  proved require digest == sha256.sha256(contents), not store.catalog.files.has(name)
 
   design = Design { size: contents.size, digest, sketch: Sketch(contents), is_favorite: false }
   place(edit store, name, design, contents, store.catalog.limits.allowed_steps(false))

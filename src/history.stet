@@ -27,6 +27,12 @@ pub fn History.record(edit self, take snapshot: Snapshot, made: Set<Text>) {
 
 pub fn History.numbers(self) -> List<Int> { @snapshots.keys().sorted() }
 
+// Returns the latest snapshot's versions, of which there are none before the first save.
+pub fn History.latest_versions(self) -> Map<Text, Text> {
+  number = @numbers().last() else return Map()
+  @snapshots[number].versions
+}
+
 // Returns the numbers of the snapshots that hold any of these files, oldest first.
 pub fn History.holders(self, names: Set<Text>) -> List<Int> {
   @numbers().filter(number => @snapshots[number].versions.any((_, name) => names.has(name)))

@@ -13,6 +13,7 @@ import ./pack
 import ./problem { Problem }
 import ./repack
 import ./report { report }
+import ./snapshots
 import ./store
 
 // Nothing can write or delete a file by going around these, and the claims on them.
@@ -37,7 +38,7 @@ claim never uses io.save_or_print except [get]
 claim never uses pack.remove except [store.change]
 claim never uses pack.withdraw except [store.change]
 claim never uses io.rename except [pack.rename, store.commit]
-claim never uses store.change except [add, remove, set_favorites, repack_store]
+claim never uses store.change except [add, remove, set_favorites, repack_store, save]
 claim never uses store.save except [store.create, store.change]
 
 // A new pack is synced, and is never written over a sealed one.
@@ -59,15 +60,16 @@ data Options {
 }
 
 type Command =
-  | init(Init)                // make an empty store
-  | add(Add)                  // store files
-  | get(name: Text, Get)      // get a file back
-  | remove(names: Names)      // delete files
-  | favorite(names: Names)    // keep files close to a whole copy
-  | unfavorite(names: Names)  // treat them like the rest again
-  | repack(Repack)            // rearrange every file into one new pack
-  | report                    // show the space saved, and what each file costs to get back
-  | verify                    // check every seal, and rebuild every file
+  | init(Init)                    // make an empty store
+  | add(Add)                      // store files
+  | get(name: Text, Get)          // get a file back
+  | remove(names: Names)          // delete files
+  | favorite(names: Names)        // keep files close to a whole copy
+  | unfavorite(names: Names)      // treat them like the rest again
+  | repack(Repack)                // rearrange every file into one new pack
+  | report                        // show the space saved, and what each file costs to get back
+  | verify                        // check every seal, and rebuild every file
+  | save(folder: cli.File, Save)  // record every file below a folder as a new snapshot
 
 data Init {
   max_steps: Size = 4,       // the most differences to apply to get a file back
@@ -88,12 +90,24 @@ data Repack {
   favorite_steps: Size?,  // change its limit for favorites
 }
 
+data Save {
+  note: Note = "",  // say what's special about this snapshot
+}
+
 type Names = List<Text> where it.size > 0
 type Name = Text where not it.is_empty(), "can't be empty"
+
+type Note = Text
+  where not it.char_list().any(is_tab_or_line_break), "can't have a tab or a line break"
+
+fn is_tab_or_line_break(char: Char) -> Bool {
+  char is '\t'..='\r' | '\u{85}' | '\u{2028}' | '\u{2029}'
+}
 
 Options is cli.Cli { folder as "STORE", command as "COMMAND" }
 Add is cli.Cli { files as "FILE", name as "--as NAME" }
 Get is cli.Cli { out as "-o --out FILE" }
+Save is cli.Cli { note as "--note TEXT" }
 
 // Each command claims how the catalog that it saves differs from the one that it loaded.
 
@@ -245,6 +259,19 @@ fn repack_store(folder: Path, options: Repack) {
   print("The files took {before.with_commas()} bytes, and now take {after.with_commas()}.\n")
 }
 
+fn save(folder: Path, working_folder: Path, note: Str) {
+  var line = ""
+  store.change(folder, (edit opened) => {
+    number = opened.catalog.history.next_number
+    before = opened.catalog.history.latest_versions()
+    snapshots.save(edit opened, working_folder, note)
+    after = opened.catalog.history.latest_versions()
+    line = "Snapshot {number}: {snapshots.summary(before, after)}\n"
+  })
+
+  print(line)
+}
+
 fn verify(folder: Path) {
   claim if succeeds {
     any store.Store.find_damage(_) returned damage { damage.is_empty() }
@@ -269,6 +296,7 @@ fn run(folder: Path, command: Command) {
     :unfavorite(names) => set_favorites(folder, names, false)
     :repack(options) => repack_store(folder, options)
     :verify => verify(folder)
+    :save(working_folder, options) => save(folder, working_folder.path(), options.note)
     :report => print(store.inspect(folder, opened => report(opened.catalog, opened.disk_size())))
   }
 }

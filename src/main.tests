@@ -676,3 +676,127 @@ test "two commands at once act as if one ran after the other" (first: Trial, sec
   set_time_limit(300s)
   with_small_family(() => check_concurrent(first.command, second.command, reads: reads))
 }
+
+// Saves the folder `work`, and returns what that printed, without its line ending.
+fn saved() -> Text { ok("save work").trim_end() }
+
+fn delete(path: Path) { main_host().run_function(() => io.remove_tree(path)) }
+
+test "a save stores what's new or changed, and shares the rest with any snapshot" with scenarios {
+  with_store(() => {
+    for path in ["round", "caps/round", ".views"] { write_file("work/{path}", bottle(1)) }
+    expect saved() == "Snapshot 1: 3 new, 0 changed, 0 gone, 0 unchanged"
+    expect saved() == "Snapshot 2: 0 new, 0 changed, 0 gone, 3 unchanged"
+
+    write_file("work/round", bottle(2))
+    delete("work/caps")
+    expect saved() == "Snapshot 3: 0 new, 1 changed, 1 gone, 1 unchanged"
+
+    packs = store_files()
+    for path in ["round", "caps/round"] { write_file("work/{path}", bottle(1)) }
+    expect saved() == "Snapshot 4: 1 new, 1 changed, 0 gone, 1 unchanged"
+    expect store_files() == packs
+    expect shape() == ".views@1 caps/round@1<.views@1 round@1<.views@1 round@3"
+    expect retrieved("caps/round@1") == bottle(1) and retrieved("round@3") == bottle(2)
+    expect_refusal(
+      "store remove round@1",
+      `"round@1" can't be removed, since it's in snapshots 1, 2, 4`,
+    )
+  })
+}
+
+test "a save mends a damaged version that it shares" with scenarios {
+  with_store(() => {
+    write_file("work/round", bottle(1))
+    _ = saved()
+    flip_byte("store/000001.pack", 100)
+    expect saved() == "Snapshot 2: 0 new, 0 changed, 0 gone, 1 unchanged"
+    expect ok("verify") == "Every pack and file is intact.\n" and shape() == "round@1"
+  })
+}
+
+test "a store below the saved folder is left out, however it's named" with scenarios {
+  name = each("work/old/shelf", "./work/old/../old/shelf/", "link")
+  scenarios.run(main, autostart: false, () => {
+    write_file("work/old/shelf.obj", "a shelf")
+    write_file("work/shelf/catalog", "a price list")
+    expect run_command("work/old/shelf init").exit_code == 0
+    main_host().run_function(() => file_details.make_symlink("work/old/shelf", "link"))
+    expect run_command("{name} save work").stdout
+      == "Snapshot 1: 2 new, 0 changed, 0 gone, 0 unchanged\n"
+  })
+}
+
+table Obstacle  | message: Str {
+  link          | `"work/z/z" is a link, and only files and folders can be saved`
+  pipe          | `"work/z/z" is a pipe, and only files and folders can be saved`
+  closed_file   | `"work/z/z": access is denied`
+  closed_folder | `"work/z/z": access is denied`
+  bad_name      | `"work/z/\x{ff}" can't be saved, since its path isn't UTF-8`
+}
+
+fn Obstacle.make(self) {
+  main_host().run_function(() => {
+    io.make_folders("work/z")
+    match self {
+      :link => file_details.make_symlink("round", "work/z/z")
+      :pipe => file_details.make_pipe("work/z/z", 0o600)
+      :closed_file => io.save("work/z/z", "a secret")
+      :closed_folder => io.make_folders("work/z/z")
+      :bad_name => io.save("work/z/{system.decode_file_name([0xff])}", "a cap")
+    }
+
+    if self is :closed_file | :closed_folder { file_details.chmod("work/z/z", 0) }
+  })
+}
+
+test "a save is refused whole for what it can't record, and uses no number" with scenarios {
+  obstacle = each(Obstacle.all)
+  with_store(() => {
+    write_file("work/round", bottle(1))
+    obstacle.make()
+    expect_refusal("store save work", obstacle.message)
+    expect store_files() == ["catalog"]
+
+    main_host().run_function(() => io.rename("work/z", "z"))
+    expect saved() == "Snapshot 1: 1 new, 0 changed, 0 gone, 0 unchanged"
+  })
+}
+
+test "a version never takes the name of an added file, even one with its bytes" with scenarios {
+  added = each("round", "square")
+  with_store(() => {
+    _ = ok("add {added} --as round@1")
+    write_file("work/round", bottle(1))
+    expect_refusal(
+      "store save work",
+      `a new version needs the name "round@1", which another stored file has. `
+        + "Add that file under another name, and remove it",
+    )
+  })
+}
+
+test "the store, a missing folder and a file can't be saved" with scenarios {
+  with_store(() => {
+    write_file("store/notes/todo", "a taller cap")
+    main_host().run_function(() => file_details.make_symlink("store", "link"))
+    for folder in ["store", "store/notes", "link", "link/notes/"] {
+      expect_refusal(
+        "store save {folder}",
+        "\"{folder}\" is the store's own folder, or is inside it",
+      )
+    }
+
+    expect_refusal("store save work", `"work": no such file or folder`)
+    expect_refusal("store save round", `"round": it isn't a folder`)
+  })
+}
+
+test "a note with a tab or a line break is a wrong command line" with scenarios {
+  with_store(() => {
+    write_file("work/round", bottle(1))
+    for gap in ["\t", "\n", "\r", "\u{2028}"] {
+      expect run_command("store save work --note 'wider{gap}shoulder'").exit_code == 2
+    }
+  })
+}

@@ -6,6 +6,10 @@ pub type Problem =
   | no_such_file(name: Text)
   | name_taken(name: Text)
   | held(name: Text, snapshots: List<Int>)
+  | version_name_taken(name: Text)
+  | not_a_file(path: Text, kind: Text)
+  | not_utf8(path: Text)
+  | folder_in_store(folder: Text)
   | output_in_store
   | damage_found
   | damaged_catalog
@@ -25,6 +29,11 @@ pub Problem is Shown {
       :held(name, snapshots) => "\"{name}\" can't be removed, since it's in "
         + (if snapshots.size == 1 { "snapshot " } else { "snapshots " })
         + snapshots.map(number => "{number}").join(", ")
+      :version_name_taken(name) => "a new version needs the name \"{name}\", which another stored "
+        + "file has. Add that file under another name, and remove it"
+      :not_a_file(path, kind) => "\"{path}\" is {kind}, and only files and folders can be saved"
+      :not_utf8(path) => "\"{path}\" can't be saved, since its path isn't UTF-8"
+      :folder_in_store(folder) => "\"{folder}\" is the store's own folder, or is inside it"
       :output_in_store => "the output can't go in the store's own folder"
       :damage_found =>
         "the store is damaged. Add each damaged file again or remove it, and then repack"

@@ -1,0 +1,56 @@
+// Saves a working folder as a snapshot.
+import io
+import sha256
+import ./catalog { Catalog, Digest }
+import ./changes
+import ./history { Snapshot }
+import ./problem { Problem }
+import ./store { Store }
+import ./working
+
+// Holds one file at a time, so the folder may be larger than memory.
+pub fn save(edit store: Store, folder: Path, note: Str) {
+  if io.is_within(folder, store.folder) { fail Problem.folder_in_store(folder.display()) }
+  time = Clock.now()
+  top = io.Folder.open_to_read(folder)
+
+  var history = store.catalog.history, versions = Map<Text, Text>(), made = Set<Text>()
+  for path in working.list_files(top, store.folder) {
+    contents = top.read(path)
+    digest = sha256.sha256(contents)
+    if held_version(store.catalog, path, digest) is some(name) {
+      changes.mend(edit store, name, contents, digest)
+      versions[path] = name
+    } else {
+      name = "{path}@{history.next_number}"
+      if store.catalog.files.has(name) { fail Problem.version_name_taken(name) }
+      changes.insert(edit store, name, contents, digest)
+      versions[path] = name
+      made.add(name)
+    }
+  }
+
+  history.record(Snapshot { time, note, versions }, made)
+  store.catalog.set_history(history)
+}
+
+// Returns the version with these contents that some snapshot has at this path.
+fn held_version(catalog: Catalog, path: Str, digest: Digest) -> Text? {
+  for _, snapshot in catalog.history.snapshots {
+    if snapshot.versions.get(path) is some(name) and catalog.files[name].design.digest == digest {
+      return name
+    }
+  }
+
+  none
+}
+
+// Says how one snapshot's versions differ from another's. A file's path and bytes have just one
+// version, so it's enough to compare their names.
+pub fn summary(before: Map<Text, Text>, after: Map<Text, Text>) -> Text {
+  new = after.count((path, _) => not before.has(path))
+  changed = after.count((path, name) => before.get(path) is some(earlier) and earlier != name)
+  gone = before.count((path, _) => not after.has(path))
+  unchanged = after.count((path, name) => before.get(path) == name)
+  "{new} new, {changed} changed, {gone} gone, {unchanged} unchanged"
+}

@@ -1,0 +1,29 @@
+// Finds the files in a working folder.
+import io
+import system
+import ./problem { Problem }
+
+// Returns the path of every file below `top`, apart from the store's. Whatever a checkout couldn't
+// bring back is refused, and not passed over.
+pub fn list_files(top: io.Folder, store_folder: Path) -> List<Text> {
+  store = io.open(store_folder).stat()
+  entries =
+    top.walk(enter: below => not (top.stat(below) is some(stat) and stat.is_same_file(store)))
+
+  var paths = List<Text>()
+  for entry in entries {
+    shown = top.name_of(entry.name)
+    if system.raw_name_bytes(entry.name).utf8() is none { fail Problem.not_utf8(shown) }
+    match entry.stat.kind {
+      :file => paths.push(entry.name)
+      :folder => {}
+      :link => fail Problem.not_a_file(shown, "a link")
+      :pipe => fail Problem.not_a_file(shown, "a pipe")
+      :socket => fail Problem.not_a_file(shown, "a socket")
+      :char_device | :block_device => fail Problem.not_a_file(shown, "a device")
+      :unknown => fail Problem.not_a_file(shown, "of an unknown kind")
+    }
+  }
+
+  paths
+}
