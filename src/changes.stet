@@ -42,11 +42,19 @@ pub fn mend(edit store: Store, name: Str, contents: [u8], digest: Digest) {
   if store.get_if_intact(name) is none { store.put(name, design, none, contents) }
 }
 
-pub fn insert(edit store: Store, name: Str, contents: [u8], digest: Digest) {
+// Stores a file under a free name. `previous` is an earlier version of it, to try as its base.
+pub fn insert(
+  edit store: Store,
+  name: Str,
+  contents: [u8],
+  digest: Digest,
+  previous: Text? = none,
+) {
   proved require digest == sha256.sha256(contents), not store.catalog.files.has(name)
 
   design = Design { size: contents.size, digest, sketch: Sketch(contents), is_favorite: false }
-  place(edit store, name, design, contents, store.catalog.limits.allowed_steps(false))
+  max_depth = store.catalog.limits.allowed_steps(false)
+  place(edit store, name, design, contents, max_depth, previous: previous)
 }
 
 // Removes files, after storing in another way those that were based on them.
@@ -130,6 +138,7 @@ fn place(
   contents: [u8],
   max_depth: Size,
   leaving: Set<Text> = Set(),
+  previous: Text? = none,
 ) {
   proved require design.describes(contents)
   proved require store.catalog.allows_depth(name, design, max_depth)
@@ -145,7 +154,11 @@ fn place(
     other == name or store.catalog.files.get(other) == (old store.catalog.files).get(other)
   }
 
-  candidates = candidate_bases(store, design.sketch, contents, max_depth, leaving)
+  var candidates = candidate_bases(store, design.sketch, contents, max_depth, leaving)
+  if previous is some(base) and store.entry(base).depth < max_depth and not leaving.has(base) {
+    candidates.push_unique(base)
+  }
+
   match smallest_difference(store, candidates, design, contents) {
     some((base, difference)) => store.put(name, design, base, difference)
     none => store.put(name, design, none, contents)

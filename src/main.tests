@@ -800,3 +800,36 @@ test "a note with a tab or a line break is a wrong command line" with scenarios 
     }
   })
 }
+
+// Each of these starts and ends with a different run of ones, but they all have the same samples.
+fn lookalike(number: Int) -> List<u8> {
+  ones = List.filled(100 + 50 * number, u8(1))
+  concat([ones, noise(1, 2000), ones])
+}
+
+test "a changed file is measured against its latest version, which sampling would miss"
+    with scenarios {
+  with_store("--max-steps 9", () => {
+    for number in 0..5 { write_file("work/{number}", lookalike(number)) }
+    _ = saved()
+    write_file("work/4", lookalike(4)[1..])
+    _ = saved()
+    expect shape().ends_with("4@2<4@1")
+
+    // The search alone stops at the first four.
+    write_file("other", lookalike(4)[2..])
+    _ = ok("add other")
+    expect not shape().contains("other<4@")
+  })
+}
+
+test "a changed file's latest version is passed over if it's too deep" with scenarios {
+  with_store("--max-steps 1", () => {
+    for name in ["round", "capped", "sloped"] {
+      write_file("work/a", contents_of(name))
+      _ = saved()
+    }
+
+    expect shape() == "a@1 a@2<a@1 a@3<a@1"
+  })
+}

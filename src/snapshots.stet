@@ -13,6 +13,7 @@ pub fn save(edit store: Store, folder: Path, note: Str) {
   if io.is_within(folder, store.folder) { fail Problem.folder_in_store(folder.display()) }
   time = Clock.now()
   top = io.Folder.open_to_read(folder)
+  latest = store.catalog.history.latest_versions()
 
   var history = store.catalog.history, versions = Map<Text, Text>(), made = Set<Text>()
   for path in working.list_files(top, store.folder) {
@@ -24,7 +25,7 @@ pub fn save(edit store: Store, folder: Path, note: Str) {
     } else {
       name = "{path}@{history.next_number}"
       if store.catalog.files.has(name) { fail Problem.version_name_taken(name) }
-      changes.insert(edit store, name, contents, digest)
+      changes.insert(edit store, name, contents, digest, previous: latest.get(path))
       versions[path] = name
       made.add(name)
     }
