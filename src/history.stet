@@ -1,5 +1,6 @@
 // The snapshots of a working folder, and which stored files they hold.
 import bytes { Bytes }
+import ./problem { Problem }
 
 // `versions` has the name of the stored file for each path in the folder.
 pub data Snapshot { time: Moment, note: Text, versions: Map<Text, Text> }
@@ -23,6 +24,10 @@ pub fn History.record(edit self, take snapshot: Snapshot, made: Set<Text>) {
   @snapshots[@next_number] = snapshot
   @next_number += 1
   @disposable.add_all(made)
+}
+
+pub fn History.snapshot(self, number: Int) -> read Snapshot {
+  @snapshots.get(number) else fail Problem.no_such_snapshot(number)
 }
 
 pub fn History.numbers(self) -> List<Int> { @snapshots.keys().sorted() }

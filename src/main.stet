@@ -12,7 +12,7 @@ import ./changes
 import ./pack
 import ./problem { Problem }
 import ./repack
-import ./report { report }
+import ./report { listing, log, report }
 import ./snapshots
 import ./store
 
@@ -70,6 +70,8 @@ type Command =
   | report                        // show the space saved, and what each file costs to get back
   | verify                        // check every seal, and rebuild every file
   | save(folder: cli.File, Save)  // record every file below a folder as a new snapshot
+  | log                           // show every snapshot
+  | list(snapshot: Int)           // name a snapshot's versions
 
 data Init {
   max_steps: Size = 4,       // the most differences to apply to get a file back
@@ -283,7 +285,7 @@ fn verify(folder: Path) {
   print("Every pack and file is intact.\n")
 }
 
-fn print(text: Str) { io.with_stdout(write => write(text)) }
+fn print(text: [u8]) { io.with_stdout(write => write(text)) }
 
 fn run(folder: Path, command: Command) {
   match command {
@@ -297,6 +299,9 @@ fn run(folder: Path, command: Command) {
     :repack(options) => repack_store(folder, options)
     :verify => verify(folder)
     :save(working_folder, options) => save(folder, working_folder.path(), options.note)
+    :log => print(store.inspect(folder, opened => log(opened.catalog.history)))
+    :list(number) =>
+      print(store.inspect(folder, opened => listing(opened.catalog.history.snapshot(number))))
     :report => print(store.inspect(folder, opened => report(opened.catalog, opened.disk_size())))
   }
 }

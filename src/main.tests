@@ -595,6 +595,7 @@ test "without recorded seals, a pack with other contents is damage, and costs no
 test "a store from the first release can still be read and added to" with scenarios {
   with_golden_store(() => {
     _ = ok("verify")
+    expect ok("log") == ""
     for name in ["one", "two", "three"] { expect retrieved(name) == contents_of(name) }
     expect ok("report").contains("two *")
 
@@ -831,5 +832,31 @@ test "a changed file's latest version is passed over if it's too deep" with scen
     }
 
     expect shape() == "a@1 a@2<a@1 a@3<a@1"
+  })
+}
+
+// Returns the log without its times.
+fn logged() -> List<Text> {
+  ok("log").lines().map(line => {
+    [number, _, count, note] = line.split('\t').list() else panic("a line has four fields")
+    "{number} {count} {note}".trim_end()
+  })
+}
+
+test "log shows each snapshot, and list its versions" with scenarios {
+  with_store(() => {
+    expect ok("log") == ""
+    main_host().run_function(() => io.make_folders("work/empty"))
+    expect saved() == "Snapshot 1: 0 new, 0 changed, 0 gone, 0 unchanged"
+    write_file("work/round", bottle(1))
+    _ = ok("save work --note 'a first try'")
+    write_file("work/caps/gold", bottle(2))
+    _ = ok("save work/ --note ''")
+
+    expect logged() == ["1 0", "2 1 a first try", "3 2"]
+    expect ok("list 1") == "" and ok("list 3") == "caps/gold@3\nround@2\n"
+    for number in [0, 4] {
+      expect_refusal("store list {number}", "there's no snapshot {number}")
+    }
   })
 }

@@ -4,6 +4,7 @@ pub type Problem =
   | not_a_store(folder: Text)
   | not_empty(folder: Text)
   | no_such_file(name: Text)
+  | no_such_snapshot(number: Int)
   | name_taken(name: Text)
   | held(name: Text, snapshots: List<Int>)
   | version_name_taken(name: Text)
@@ -24,6 +25,7 @@ pub Problem is Shown {
       :not_a_store(folder) => "there's no store at \"{folder}\". Make one with init"
       :not_empty(folder) => "\"{folder}\" isn't empty, and a new store needs a folder of its own"
       :no_such_file(name) => "\"{name}\" isn't in the store"
+      :no_such_snapshot(number) => "there's no snapshot {number}"
       :name_taken(name) =>
         "\"{name}\" is already stored with other contents. Choose a name with --as"
       :held(name, snapshots) => "\"{name}\" can't be removed, since it's in "

@@ -1,6 +1,10 @@
-// Shows a store's trees, what each file costs to get back, and the space that's saved.
+// Shows a store's trees, what each file costs to get back, and the space that's saved. Also
+// shows its snapshots.
+import system
+import time
 import unicode
 import ./catalog { Catalog, total_size }
+import ./history { History, Snapshot }
 
 // `disk_size` is that of the catalog and its packs, including parts that no file uses any more.
 pub fn report(catalog: Catalog, disk_size: Size) -> Text {
@@ -76,4 +80,21 @@ fn summary(catalog: Catalog, disk_size: Size) -> Text {
     Saved:      {saved.with_commas()} bytes{share}
 
     """
+}
+
+// Notes and paths are kept as Stet spells a file's name, so these two give back their own bytes.
+
+pub fn log(history: History) -> List<u8> {
+  history.numbers().flat_map(number => {
+    snapshot = history.snapshots[number]
+    clock = time.time_of_day(snapshot.time)
+    minute = "{time.date(snapshot.time)} {clock.hour.zero_pad(2)}:{clock.minute.zero_pad(2)}"
+    system.raw_name_bytes("{number}\t{minute}\t{snapshot.versions.size}\t{snapshot.note}\n")
+  })
+}
+
+pub fn listing(snapshot: Snapshot) -> List<u8> {
+  snapshot.versions.entry_list()
+    .sorted_by(version => system.raw_name_bytes(version.key))
+    .flat_map(version => system.raw_name_bytes("{version.value}\n"))
 }

@@ -38,3 +38,24 @@ test "an empty store has cost some space, and no share of anything" {
   expect report(Catalog(Limits { steps: 3, favorite_steps: 1 }), 60)
     .ends_with("Saved:      -60 bytes\n")
 }
+
+fn snapshot(timestamp: Str, note: Str, paths: [Text]) -> Snapshot {
+  saved_at = time.parse(timestamp) else panic("the time is misspelled")
+  Snapshot { time: saved_at, note, versions: Map.of(paths, path => (path, "{path}@1")) }
+}
+
+test "a log, worked by hand" {
+  var history = History()
+  expect log(history).is_empty()
+  history.record(snapshot("2027-01-08T14:05:59Z", "", ["round", "cap"]), Set())
+  history.record(snapshot("2027-01-09T00:30:00+01:00", "épaule large", []), Set())
+  expect log(history) == "1\t2027-01-08 14:05\t2\t\n2\t2027-01-08 23:30\t0\tépaule large\n".bytes
+}
+
+test "versions are listed in the byte order of their paths, and not of their names" {
+  // Stet spells the last two with escapes.
+  paths: List<Text> = ["B", "a", "a-b", "a.b/c", "a/b", "a0", "é", "\u{10fef0}", "\u{10fef5}"]
+  spelled = paths.reversed().map(path => system.decode_file_name(path))
+  expect listing(snapshot("2027-01-08T14:05:00Z", "", spelled))
+    == paths.map(path => "{path}@1\n").join("").bytes
+}
