@@ -9,6 +9,7 @@ import sha256
 import system
 import ./catalog { Catalog, Limits }
 import ./changes
+import ./new_folder
 import ./pack
 import ./problem { Problem }
 import ./repack
@@ -24,6 +25,8 @@ claim never uses files except [
   io.sync,
   io.save_or_print,
   file_changes.remove_temps,
+  new_folder.create,
+  new_folder.add_file,
   pack.write,
   pack.Writer.append,
   pack.remove,
@@ -35,6 +38,8 @@ claim never uses files except [
 ]
 
 claim never uses io.save_or_print except [get]
+claim never uses new_folder.create except [snapshots.check_out]
+claim never uses new_folder.add_file except [snapshots.check_out]
 claim never uses pack.remove except [store.change]
 claim never uses pack.withdraw except [store.change]
 claim never uses io.rename except [pack.rename, store.commit]
@@ -60,18 +65,19 @@ data Options {
 }
 
 type Command =
-  | init(Init)                    // make an empty store
-  | add(Add)                      // store files
-  | get(name: Text, Get)          // get a file back
-  | remove(names: Names)          // delete files
-  | favorite(names: Names)        // keep files close to a whole copy
-  | unfavorite(names: Names)      // treat them like the rest again
-  | repack(Repack)                // rearrange every file into one new pack
-  | report                        // show the space saved, and what each file costs to get back
-  | verify                        // check every seal, and rebuild every file
+  | init(Init)  // make an empty store
+  | add(Add)  // store files
+  | get(name: Text, Get)  // get a file back
+  | remove(names: Names)  // delete files
+  | favorite(names: Names)  // keep files close to a whole copy
+  | unfavorite(names: Names)  // treat them like the rest again
+  | repack(Repack)  // rearrange every file into one new pack
+  | report  // show the space saved, and what each file costs to get back
+  | verify  // check every seal, and rebuild every file
   | save(folder: cli.File, Save)  // record every file below a folder as a new snapshot
-  | log                           // show every snapshot
-  | list(snapshot: Int)           // name a snapshot's versions
+  | log  // show every snapshot
+  | list(snapshot: Int)  // name a snapshot's versions
+  | checkout(snapshot: Int, folder: cli.File)  // make a new folder with a snapshot's files
 
 data Init {
   max_steps: Size = 4,       // the most differences to apply to get a file back
@@ -302,6 +308,8 @@ fn run(folder: Path, command: Command) {
     :log => print(store.inspect(folder, opened => log(opened.catalog.history)))
     :list(number) =>
       print(store.inspect(folder, opened => listing(opened.catalog.history.snapshot(number))))
+    :checkout(number, target) =>
+      store.inspect(folder, opened => snapshots.check_out(opened, number, target.path()))
     :report => print(store.inspect(folder, opened => report(opened.catalog, opened.disk_size())))
   }
 }

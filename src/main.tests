@@ -4,6 +4,7 @@ import server/scenarios {
   CommandResult, check_all_or_nothing, check_concurrent, main_host, read_file_bytes, run_command,
   write_file,
 }
+import ./history { Snapshot }
 import ./samples { bottle, noise, voxel_bottle }
 
 // Runs a command on the store, which has to succeed without a warning. Returns what it printed.
@@ -858,5 +859,104 @@ test "log shows each snapshot, and list its versions" with scenarios {
     for number in [0, 4] {
       expect_refusal("store list {number}", "there's no snapshot {number}")
     }
+  })
+}
+
+// Returns every file below a folder, by its path.
+fn files_in(folder: Path) -> Map<Text, List<u8>> {
+  main_host().run_function(() => {
+    top = io.Folder.open_to_read(folder)
+    files = top.walk(enter: _ => true).filter(entry => entry.stat.kind is not :folder)
+    Map.of(files, entry => (entry.name, top.read(entry.name)))
+  })
+}
+
+fn names_in(folder: Path) -> List<Text> { main_host().run_function(() => io.list_names(folder)) }
+
+test "a checkout has exactly the files that were saved, whatever their names" with scenarios {
+  paths: List<Text> = [
+    "round",
+    "round@1",
+    "caps/round",
+    ".git/config",
+    "-n",
+    "Icon\r",
+    "two\nlines",
+    "épaule\\\u{10fef0}",
+    ".partial-tree-of-monday/tree/round",
+    "deep/".repeat(130) + "round",
+  ]
+
+  with_store(() => {
+    for path in paths { write_file("work/{system.decode_file_name(path)}", path) }
+    write_file("work/empty", "")
+    first = files_in("work")
+    _ = saved()
+    write_file("work/round", bottle(1))
+    delete("work/caps")
+    write_file("work/caps", "now a file")
+    _ = saved()
+    _ = ok("repack")
+
+    expect ok("checkout 1 monday") == "" and ok("checkout 2 tuesday/") == ""
+    expect first.size == paths.size + 1
+    expect files_in("monday") == first and files_in("tuesday") == files_in("work")
+  })
+}
+
+test "an empty snapshot checks out as an empty folder" with scenarios {
+  with_store(() => {
+    main_host().run_function(() => io.make_folders("work/empty"))
+    _ = saved()
+    _ = ok("checkout 1 monday")
+    expect names_in("monday").is_empty()
+  })
+}
+
+test "a refused checkout leaves nothing behind" with scenarios {
+  with_store(() => {
+    write_file("work/cap", bottle(1))
+    write_file("work/round", bottle(2))
+    _ = saved()
+    flip_byte("store/000002.pack", 100)
+    main_host().run_function(() => {
+      io.make_folders("empty")
+      file_details.make_symlink("nowhere", "dangling")
+      file_details.make_symlink("store", "link")
+    })
+
+    (here, in_store) = (names_in("."), store_files())
+    for taken in ["work", "empty", "round", "dangling", "."] {
+      expect_refusal("store checkout 1 {taken}", "\"{taken}\": it already exists")
+    }
+
+    for inside in ["store", "store/monday", "link/monday", "work/../store/monday"] {
+      expect_refusal(
+        "store checkout 1 {inside}",
+        "\"{inside}\" is the store's own folder, or is inside it",
+      )
+    }
+
+    expect_refusal("store checkout 1 old/monday", `"old/monday": no such file or folder`)
+    expect_refusal("store checkout 2 monday", "there's no snapshot 2")
+    expect_refusal("store checkout 1 monday", `"round@1" is damaged`)
+    expect names_in(".") == here and store_files() == in_store
+  })
+}
+
+test "even a forged catalog can't lead a checkout out of its folder" with scenarios {
+  path = each("../escaped", "../../escaped", "caps/../../../escaped", "/here/escaped", "")
+  with_store(() => {
+    _ = ok("add round")
+    main_host().run_function(() => store.change("store", (edit opened) => {
+      var history = opened.catalog.history
+      versions = Map<Text, Text>.of_pairs([(path, "round")])
+      history.record(Snapshot { time: Moment.epoch(), note: "", versions }, Set())
+      opened.catalog.set_history(history)
+    }))
+
+    before = names_in(".")
+    expect run_command("store checkout 1 monday").exit_code == 1
+    expect names_in(".") == before
   })
 }

@@ -1,9 +1,10 @@
-// Saves a working folder as a snapshot.
+// Saves a working folder as a snapshot, and gets one back.
 import io
 import sha256
 import ./catalog { Catalog, Digest }
 import ./changes
 import ./history { Snapshot }
+import ./new_folder
 import ./problem { Problem }
 import ./store { Store }
 import ./working
@@ -54,4 +55,13 @@ pub fn summary(before: Map<Text, Text>, after: Map<Text, Text>) -> Text {
   gone = before.count((path, _) => not after.has(path))
   unchanged = after.count((path, name) => before.get(path) == name)
   "{new} new, {changed} changed, {gone} gone, {unchanged} unchanged"
+}
+
+// Holds one file at a time, as `save` does.
+pub fn check_out(store: Store, number: Int, folder: Path) {
+  snapshot = store.catalog.history.snapshot(number)
+  if io.is_within(folder, store.folder) { fail Problem.folder_in_store(folder.display()) }
+  new_folder.create(folder, tree => {
+    for path, name in snapshot.versions { new_folder.add_file(tree, path, store.get(name)) }
+  })
 }
