@@ -139,6 +139,8 @@ pub fn Catalog.set_history(edit self, take history: History) {
   @history = history
 }
 
+pub fn Catalog.keep(edit self, name: Str) { @history.keep(name) }
+
 // Makes each depth exact, since the files below one that has moved up are nearer to a root too.
 pub fn Catalog.settle(edit self) {
   claim @differs_only_in_depths(old self)

@@ -14,7 +14,8 @@ const candidate_count = 4
 // Unrelated files may share a header and a footer, but those are taken to be shorter than this.
 const boilerplate_size = 4096
 
-// Adding the same bytes under the same name again does nothing, unless it can mend a damaged file.
+// Adding the same bytes under the same name again stores nothing, unless it can mend a damaged
+// file.
 pub fn add(edit store: Store, name: Str, contents: [u8]) {
   claim if succeeds {
     store.catalog.design_of(name) is some(added) and added.digest == sha256.sha256(contents)
@@ -31,6 +32,9 @@ pub fn add(edit store: Store, name: Str, contents: [u8]) {
   } else {
     insert(edit store, name, contents, digest)
   }
+
+  // If this is a snapshot's version, it's now a file that was added too.
+  store.catalog.keep(name)
 }
 
 // Stores a file again if it's damaged. Any other contents than its own are refused.

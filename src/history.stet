@@ -26,6 +26,20 @@ pub fn History.record(edit self, take snapshot: Snapshot, made: Set<Text>) {
   @disposable.add_all(made)
 }
 
+// Lets a version outlast its snapshots.
+pub fn History.keep(edit self, name: Str) { _ = @disposable.swap_remove(name) }
+
+// Returns the disposable files that no snapshot holds any more.
+pub fn History.forget(edit self, numbers: [Int]) -> List<Text> {
+  for number in numbers { _ = @snapshot(number) }
+  @snapshots.retain((number, _) => not numbers.has(number))
+
+  held = @held_versions()
+  released = @disposable.keys().filter(name => not held.has(name))
+  @disposable.retain(name => held.has(name))
+  released
+}
+
 pub fn History.snapshot(self, number: Int) -> read Snapshot {
   @snapshots.get(number) else fail Problem.no_such_snapshot(number)
 }

@@ -43,7 +43,7 @@ claim never uses new_folder.add_file except [snapshots.check_out]
 claim never uses pack.remove except [store.change]
 claim never uses pack.withdraw except [store.change]
 claim never uses io.rename except [pack.rename, store.commit]
-claim never uses store.change except [add, remove, set_favorites, repack_store, save]
+claim never uses store.change except [add, remove, set_favorites, repack_store, save, forget]
 claim never uses store.save except [store.create, store.change]
 
 // A new pack is synced, and is never written over a sealed one.
@@ -78,6 +78,7 @@ type Command =
   | log  // show every snapshot
   | list(snapshot: Int)  // name a snapshot's versions
   | checkout(snapshot: Int, folder: cli.File)  // make a new folder with a snapshot's files
+  | forget(snapshots: Numbers)  // delete snapshots, and the versions that only they hold
 
 data Init {
   max_steps: Size = 4,       // the most differences to apply to get a file back
@@ -103,6 +104,7 @@ data Save {
 }
 
 type Names = List<Text> where it.size > 0
+type Numbers = List<Int> where it.size > 0
 type Name = Text where not it.is_empty(), "can't be empty"
 
 type Note = Text
@@ -280,6 +282,10 @@ fn save(folder: Path, working_folder: Path, note: Str) {
   print(line)
 }
 
+fn forget(folder: Path, numbers: [Int]) {
+  store.change(folder, (edit opened) => snapshots.forget(edit opened, numbers))
+}
+
 fn verify(folder: Path) {
   claim if succeeds {
     any store.Store.find_damage(_) returned damage { damage.is_empty() }
@@ -310,6 +316,7 @@ fn run(folder: Path, command: Command) {
       print(store.inspect(folder, opened => listing(opened.catalog.history.snapshot(number))))
     :checkout(number, target) =>
       store.inspect(folder, opened => snapshots.check_out(opened, number, target.path()))
+    :forget(numbers) => forget(folder, numbers)
     :report => print(store.inspect(folder, opened => report(opened.catalog, opened.disk_size())))
   }
 }

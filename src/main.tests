@@ -960,3 +960,77 @@ test "even a forged catalog can't lead a checkout out of its folder" with scenar
     expect names_in(".") == before
   })
 }
+
+// Starts with a snapshot of each of round, capped and sloped as `a`, beside an unchanging `b`.
+fn with_three_snapshots(scene: fn()) {
+  with_store(() => {
+    write_file("work/b", bottle(2))
+    for name in ["round", "capped", "sloped"] {
+      write_file("work/a", contents_of(name))
+      _ = saved()
+    }
+
+    expect shape() == "a@1 a@2<a@1 a@3<a@2 b@1"
+    scene()
+  })
+}
+
+test "forgetting deletes just the versions that no other snapshot holds" with scenarios {
+  with_three_snapshots(() => {
+    expect_refusal("store forget 1 4", "there's no snapshot 4")
+    expect ok("forget 2 1 2") == ""
+    expect logged() == ["3 2"] and shape() == "a@3 b@1"
+    _ = ok("checkout 3 monday")
+    expect files_in("monday") == files_in("work")
+    expect_refusal("store forget 2", "there's no snapshot 2")
+
+    _ = ok("forget 3")
+    expect store_files() == ["catalog"]
+    expect saved() == "Snapshot 4: 2 new, 0 changed, 0 gone, 0 unchanged"
+  })
+}
+
+test "a save is compared with the latest snapshot that remains" with scenarios {
+  with_three_snapshots(() => {
+    _ = ok("forget 3")
+    expect saved() == "Snapshot 4: 0 new, 1 changed, 0 gone, 1 unchanged"
+    expect shape() == "a@1 a@2<a@1 a@4<a@2 b@1"
+  })
+}
+
+test "a favorite or added version outlasts its snapshots, as an ordinary file" with scenarios {
+  command = each("favorite a@2", "add capped --as a@2")
+  with_three_snapshots(() => {
+    for step in [command, "repack", "forget 1 2", "unfavorite a@2"] { _ = ok(step) }
+    write_file("work/a", contents_of("capped"))
+    _ = saved()
+    expect ok("list 4") == "a@4\nb@1\n"
+
+    _ = ok("forget 3 4")
+    expect shape() == "a@2" and retrieved("a@2") == contents_of("capped")
+    _ = ok("remove a@2")
+  })
+}
+
+test "the ticket's day of work" with scenarios {
+  with_store(() => {
+    write_file("work/round.obj", "v 0 0 0\nv 30 0 0\nround body\n")
+    write_file("work/caps/round.obj", "round cap, 18 mm\n")
+    write_file("work/caps/gold.mtl", "Kd 1 0.8 0\n")
+    expect ok("save work") == "Snapshot 1: 3 new, 0 changed, 0 gone, 0 unchanged\n"
+
+    write_file("work/round.obj", "v 0 0 0\nv 32 0 0\nround body, wider shoulder\n")
+    write_file("work/.views", "front\n")
+    expect ok("save work --note 'wider shoulder'")
+      == "Snapshot 2: 1 new, 1 changed, 0 gone, 2 unchanged\n"
+    expect ok("checkout 1 monday") == ""
+    expect ok("save monday") == "Snapshot 3: 0 new, 1 changed, 1 gone, 2 unchanged\n"
+
+    expect ok("forget 1 2") == ""
+    expect_refusal(
+      "store remove round.obj@1",
+      `"round.obj@1" can't be removed, since it's in snapshot 3`,
+    )
+    expect ok("list 3") == "caps/gold.mtl@1\ncaps/round.obj@1\nround.obj@1\n"
+  })
+}

@@ -1,4 +1,4 @@
-// Saves a working folder as a snapshot, and gets one back.
+// Saves a working folder as a snapshot, gets one back, and forgets those that are no longer wanted.
 import io
 import sha256
 import ./catalog { Catalog, Digest }
@@ -64,4 +64,13 @@ pub fn check_out(store: Store, number: Int, folder: Path) {
   new_folder.create(folder, tree => {
     for path, name in snapshot.versions { new_folder.add_file(tree, path, store.get(name)) }
   })
+}
+
+pub fn forget(edit store: Store, numbers: [Int]) {
+  var history = store.catalog.history
+  released = history.forget(numbers)
+  store.catalog.set_history(history)
+
+  unwanted = Set.of(released.filter(name => not store.entry(name).design.is_favorite))
+  changes.remove(edit store, unwanted)
 }
