@@ -293,6 +293,7 @@ fn verify(folder: Path) {
 
   damage = store.inspect(folder, opened => opened.find_damage())
   for problem in damage { print("{system.unquoted_line("{problem}")}\n") }
+  if damage.any(problem => problem is :damaged_snapshot(_)) { fail Problem.snapshot_damage_found }
   if not damage.is_empty() { fail Problem.damage_found }
   print("Every pack and file is intact.\n")
 }

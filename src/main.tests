@@ -962,8 +962,8 @@ test "even a forged catalog can't lead a checkout out of its folder" with scenar
 }
 
 // Starts with a snapshot of each of round, capped and sloped as `a`, beside an unchanging `b`.
-fn with_three_snapshots(scene: fn()) {
-  with_store(() => {
+fn with_three_snapshots(options: Str = "", scene: fn()) {
+  with_store(options, () => {
     write_file("work/b", bottle(2))
     for name in ["round", "capped", "sloped"] {
       write_file("work/a", contents_of(name))
@@ -1032,5 +1032,55 @@ test "the ticket's day of work" with scenarios {
       `"round.obj@1" can't be removed, since it's in snapshot 3`,
     )
     expect ok("list 3") == "caps/gold.mtl@1\ncaps/round.obj@1\nround.obj@1\n"
+  })
+}
+
+test "verify names the damaged snapshots last, and each piece of its advice works" with scenarios {
+  remedy = each("save tuesday", "add capped --as a@2", "forget 2 3")
+  with_three_snapshots(() => {
+    _ = ok("checkout 2 tuesday")
+    flip_byte("store/000003.pack", 50)
+    expect_damage([
+      "000003.pack is missing, or its seal is broken",
+      `"a@2" is damaged`,
+      `"a@3" is damaged`,
+      "snapshot 2 is damaged",
+      "snapshot 3 is damaged",
+    ])
+
+    expect run_command("store verify").stderr.contains("forget the damaged snapshots together")
+    expect_refusal("store forget 2", `"a@3" is damaged`)
+    for step in [remedy, "repack", "verify"] { _ = ok(step) }
+  })
+}
+
+test "damage can be cleared even if an added file lies between two versions" with scenarios {
+  with_store(() => {
+    write_file("work/a", contents_of("round"))
+    _ = saved()
+    _ = ok("add capped")
+    write_file("work/b", contents_of("sloped"))
+    _ = saved()
+    expect shape() == "a@1 b@2<capped capped<a@1"
+    flip_byte("store/000001.pack", 100)
+
+    expect_refusal("store remove capped", `"b@2" is damaged`)
+    expect run_command("store forget 1 2") == CommandResult {
+      stderr: "bottles: \"a@1\" stays, since capped is damaged and is based on it\n",
+    }
+
+    expect shape() == "a@1 capped<a@1"
+    for step in ["remove a@1 capped", "repack", "verify"] { _ = ok(step) }
+  })
+}
+
+test "a favorite that's damaged for a while still comes back after a forget" with scenarios {
+  with_three_snapshots("--favorite-steps 2", () => {
+    _ = ok("favorite a@3")
+    main_host().run_function(() => io.rename("store/000001.pack", "000001.pack"))
+    expect run_command("store forget 1 2 3").exit_code == 0
+    expect shape() == "a@1 a@2<a@1 a@3<a@2"
+    main_host().run_function(() => io.rename("000001.pack", "store/000001.pack"))
+    expect retrieved("a@3") == contents_of("sloped")
   })
 }

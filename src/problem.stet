@@ -13,11 +13,13 @@ pub type Problem =
   | folder_in_store(folder: Text)
   | output_in_store
   | damage_found
+  | snapshot_damage_found
   | damaged_catalog
   | stale_catalog(newer_packs: List<Text>)
   | foreign_packs(names: List<Text>)
   | damaged_pack(name: Text)
   | damaged_file(name: Text)
+  | damaged_snapshot(number: Int)
 
 pub Problem is Shown {
   fn text(self) -> Text {
@@ -39,6 +41,10 @@ pub Problem is Shown {
       :output_in_store => "the output can't go in the store's own folder"
       :damage_found =>
         "the store is damaged. Add each damaged file again or remove it, and then repack"
+      :snapshot_damage_found =>
+        "the store is damaged. Save a folder that has each damaged version, "
+          + "or add each damaged file again with --as. Or else forget the damaged snapshots together, "
+          + "and remove the damaged files that are left. Then repack"
       :damaged_catalog => "the store's catalog is damaged"
       :stale_catalog(newer_packs) => "the catalog is older than {newer_packs.join(", ")}. "
         + "Put the latest catalog back, or move each such pack out of the store's folder"
@@ -46,6 +52,7 @@ pub Problem is Shown {
         + "Put the right catalog back, or move each such pack out of the store's folder"
       :damaged_pack(name) => "{name} is missing, or its seal is broken"
       :damaged_file(name) => "\"{name}\" is damaged"
+      :damaged_snapshot(number) => "snapshot {number} is damaged"
     }
   }
 }

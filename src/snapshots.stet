@@ -71,6 +71,22 @@ pub fn forget(edit store: Store, numbers: [Int]) {
   released = history.forget(numbers)
   store.catalog.set_history(history)
 
-  unwanted = Set.of(released.filter(name => not store.entry(name).design.is_favorite))
+  var unwanted = Set.of(released.filter(name => not store.entry(name).design.is_favorite))
+  spare_bases(store, edit unwanted)
   changes.remove(edit store, unwanted)
+}
+
+// A damaged file can't be moved off its base, and may itself be the base of a version. Then neither
+// `remove` nor `forget` could go first. So unless a snapshot holds that file, its base stays.
+fn spare_bases(store: Store, edit unwanted: Set<Text>) {
+  held = store.catalog.history.held_versions()
+  var pending = store.catalog.orphans(unwanted).filter(name => not held.has(name))
+  while pending.pop() is some(name) {
+    base = store.entry(name).base else continue
+    if unwanted.has(base) and store.get_if_intact(name) is none {
+      Log.line("bottles: {base} stays, since {name} is damaged and is based on it")
+      _ = unwanted.swap_remove(base)
+      pending.push(base)
+    }
+  }
 }

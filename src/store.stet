@@ -511,10 +511,13 @@ pub fn Store.find_damage(self) -> List<Problem> {
 
   prove every _, entry in @catalog.files { numbers.has(entry.extent.pack) }
   names = @catalog.files.keys().sorted()
+  var damaged_names = Set<Text>()
   for i, is_intact in cores.map(names, name => @get_if_intact(name) is not none) {
-    if not is_intact { damage.push(:damaged_file(names[i])) }
+    if not is_intact { damaged_names.add(names[i]) }
   }
 
+  for name in damaged_names { damage.push(:damaged_file(name)) }
+  for number in @catalog.history.holders(damaged_names) { damage.push(:damaged_snapshot(number)) }
   damage
 }
 
