@@ -1084,3 +1084,81 @@ test "a favorite that's damaged for a while still comes back after a forget" wit
     expect retrieved("a@3") == contents_of("sloped")
   })
 }
+
+// Each of these runs on the store that `with_two_snapshots` makes.
+table SnapshotTrial | command: Str {
+  save              | "store save work"
+  forget            | "store forget 1"
+  checkout          | "store checkout 1 monday"
+  favorite          | "store favorite a@1"
+  repack            | "store repack"
+}
+
+// The second snapshot's `a` is based on the first's, and the working folder has changed again.
+fn with_two_snapshots(scene: fn()) {
+  with_store(() => {
+    var model = "a round bottle of smoked glass"
+    write_file("work/caps/b", "a gold cap")
+    for facet in ["one", "two", "three"] {
+      model += ", with facet number {facet} on its shoulder"
+      write_file("work/a", model)
+      if facet != "three" { _ = saved() }
+    }
+
+    write_file("work/c", "a square flask")
+    expect shape() == "a@1 a@2<a@1 caps/b@1"
+    scene()
+  })
+}
+
+// The log is left out, since its times differ from run to run.
+const snapshot_reads: List<Text> = [
+  "store report", "store verify", "store list 1", "store list 3", "store list 4",
+]
+
+test "whatever fails, a save or a forget happens whole or not at all" with scenarios {
+  set_time_limit(300s)
+  trial = each(SnapshotTrial.save, SnapshotTrial.forget)
+  with_two_snapshots(() => check_all_or_nothing(trial.command, reads: snapshot_reads))
+}
+
+test "whatever fails, a checkout appears whole or not at all" with scenarios {
+  set_time_limit(300s)
+  with_two_snapshots(() => check_all_or_nothing(SnapshotTrial.checkout.command))
+}
+
+test "a save, a forget or a checkout takes turns with other commands" with scenarios {
+  set_time_limit(300s)
+  (first, second) = each(
+    (SnapshotTrial.save, SnapshotTrial.save),
+    (SnapshotTrial.save, SnapshotTrial.forget),
+    (SnapshotTrial.forget, SnapshotTrial.favorite),
+    (SnapshotTrial.checkout, SnapshotTrial.forget),
+    (SnapshotTrial.checkout, SnapshotTrial.repack),
+  )
+
+  with_two_snapshots(() => check_concurrent(first.command, second.command, reads: snapshot_reads))
+}
+
+test "two checkouts into one folder don't mix their files" with scenarios {
+  set_time_limit(300s)
+  with_two_snapshots(
+    () => check_concurrent("store checkout 1 monday", "store checkout 2 monday", busy: ["busy"])
+  )
+}
+
+test "a restored backup costs none of a later save's versions" with scenarios {
+  command = each("save work", "forget 1")
+  with_two_snapshots(() => {
+    backup = back_up_during_a_change()
+    _ = saved()
+    latest = contents_of("store/catalog")
+
+    copy_over_store(backup)
+    expect_refusal("store {command}", stale_message("000004.pack, 000005.pack"))
+
+    write_file("store/catalog", latest)
+    _ = ok("checkout 3 monday")
+    expect files_in("monday") == files_in("work")
+  })
+}
