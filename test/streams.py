@@ -51,7 +51,10 @@ def get_writes_to_a_pipe():
 
 
 def lost_output_is_a_failed_write():
-    for command in (["get", "round"], ["report"], ["verify"], ["repack"]):
+    os.mkdir("work")
+    Path("work/round").write_bytes(MODEL)
+    on_snapshots = (["save", "work"], ["log"], ["list", "1"])
+    for command in (["get", "round"], ["report"], ["verify"], ["repack"], *on_snapshots):
         with open("/dev/full", "wb") as full:
             ran = subprocess.run([*STORE, *command], stdout=full, stderr=subprocess.PIPE)
         assert ran.returncode == 1, ran
