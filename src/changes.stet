@@ -3,6 +3,7 @@ import cores
 import sha256
 import ./catalog { Catalog, Design, Digest, Entry, Extent, is_orphan }
 import ./differ { Differ, max_edit_overhead }
+import ./history { forgets_just }
 import ./pack
 import ./problem { Problem }
 import ./sketch { Sketch }
@@ -20,6 +21,9 @@ pub fn add(edit store: Store, name: Str, contents: [u8]) {
   claim if succeeds {
     store.catalog.design_of(name) is some(added) and added.digest == sha256.sha256(contents)
   }
+
+  claim if succeeds { not store.catalog.history.disposable.has(name) }
+  claim forgets_just([], old store.catalog.history, store.catalog.history)
 
   // Adding never replaces a design.
   claim every other, entry in old store.catalog.files {
@@ -40,6 +44,13 @@ pub fn add(edit store: Store, name: Str, contents: [u8]) {
 // Stores a file again if it's damaged. Any other contents than its own are refused.
 pub fn mend(edit store: Store, name: Str, contents: [u8], digest: Digest) {
   proved require digest == sha256.sha256(contents)
+  claim if succeeds {
+    store.catalog.design_of(name)?.digest == digest and pack.write never failed
+  }
+
+  claim every other: Text {
+    store.catalog.design_of(other) == (old store.catalog).design_of(other)
+  }
 
   design = store.entry(name).design
   if design.digest != digest or design.size != contents.size { fail Problem.name_taken(name) }
@@ -55,6 +66,13 @@ pub fn insert(
   previous: Text? = none,
 ) {
   proved require digest == sha256.sha256(contents), not store.catalog.files.has(name)
+  claim if succeeds {
+    store.catalog.design_of(name)?.digest == digest and pack.write never failed
+  }
+
+  claim every other: Text {
+    other == name or store.catalog.design_of(other) == (old store.catalog).design_of(other)
+  }
 
   design = Design { size: contents.size, digest, sketch: Sketch(contents), is_favorite: false }
   max_depth = store.catalog.limits.allowed_steps(false)
@@ -153,6 +171,13 @@ fn place(
   }
 
   claim if succeeds { pack.write never failed }
+
+  // An earlier version is always tried as the base, if the limits allow it.
+  claim if succeeds and previous is some(base) and not leaving.has(base) {
+    if (old store.catalog.files).get(base) is some(entry) and entry.depth < max_depth {
+      any smallest_difference(_, tried, _, _) returned _ { tried.has(base) }
+    }
+  }
 
   claim every other: Text {
     other == name or store.catalog.files.get(other) == (old store.catalog.files).get(other)

@@ -5,6 +5,14 @@ import ./problem { Problem }
 // `versions` has the name of the stored file for each path in the folder.
 pub data Snapshot { time: Moment, note: Text, versions: Map<Text, Text> }
 
+fn Snapshot.add_versions_to(self, edit names: Set<Text>) {
+  claim every name: Text {
+    names.has(name) == ((old names).has(name) or any _, version in @versions { version == name })
+  }
+
+  names.extend(@versions.values())
+}
+
 pub type History {
   pub readonly snapshots: Map<Int, Snapshot> = Map(),
   pub readonly next_number: Size = 1,
@@ -21,6 +29,8 @@ pub fn History.new() -> History { History {} }
 
 // `made` names the versions that were stored for this snapshot.
 pub fn History.record(edit self, take snapshot: Snapshot, made: Set<Text>) {
+  claim @next_number == old @next_number + 1 and not (old @snapshots).has(old @next_number)
+
   @snapshots[@next_number] = snapshot
   @next_number += 1
   @disposable.add_all(made)
@@ -31,6 +41,14 @@ pub fn History.keep(edit self, name: Str) { _ = @disposable.swap_remove(name) }
 
 // Returns the disposable files that no snapshot holds any more.
 pub fn History.forget(edit self, numbers: [Int]) -> List<Text> {
+  claim succeeds == every number in numbers { (old @snapshots).has(number) }
+  claim if succeeds { forgets_just(numbers, old self, self) }
+  claim if succeeds {
+    every name: Text {
+      result.has(name) == ((old @disposable).has(name) and not @holds(name))
+    }
+  }
+
   for number in numbers { _ = @snapshot(number) }
   @snapshots.retain((number, _) => not numbers.has(number))
 
@@ -58,9 +76,16 @@ pub fn History.holders(self, names: Set<Text>) -> List<Int> {
 }
 
 pub fn History.held_versions(self) -> Set<Text> {
+  claim every name: Text { result.has(name) == @holds(name) }
+
   var held = Set<Text>()
   for _, snapshot in @snapshots {
-    for _, name in snapshot.versions { held.add(name) }
+    invariant every name in held { @holds(name) }
+    invariant every number, done in @snapshots {
+      _rest.has(number) or every _, name in done.versions { held.has(name) }
+    }
+
+    snapshot.add_versions_to(edit held)
   }
 
   held
@@ -70,4 +95,27 @@ pub spec fn History.holds(self, name: Str) -> Bool {
   any _, snapshot in @snapshots {
     any _, version in snapshot.versions { version == name }
   }
+}
+
+// Whether these snapshots have gone, the others are as they were, and no number has been freed.
+pub spec fn forgets_just(numbers: [Int], before: History, after: History) -> Bool {
+  after.next_number == before.next_number
+    and (every name in after.disposable { before.disposable.has(name) })
+    and every number: Int {
+      if numbers.has(number) {
+        not after.snapshots.has(number)
+      } else {
+        identical(after.snapshots.get(number), before.snapshots.get(number))
+      }
+    }
+}
+
+// Whether there's one more snapshot, with the next number, and the others are as they were.
+pub spec fn records_one(before: History, after: History) -> Bool {
+  after.next_number == before.next_number + 1
+    and after.snapshots.has(before.next_number)
+    and every number: Int {
+      number == before.next_number
+        or identical(after.snapshots.get(number), before.snapshots.get(number))
+    }
 }

@@ -9,6 +9,7 @@ import sha256
 import system
 import ./catalog { Catalog, Limits }
 import ./changes
+import ./history
 import ./new_folder
 import ./pack
 import ./problem { Problem }
@@ -135,6 +136,15 @@ fn add(folder: Path, options: Add) {
     every file in options.files { is_stored(file, options.name_for(file), saved.catalog) }
   }
 
+  // The snapshots stay, and no later forget can take a file that's added.
+  claim before store.commit(_, saved) {
+    last store.load returned loaded
+      and history.forgets_just([], loaded.catalog.history, saved.catalog.history)
+      and every file in options.files {
+        not saved.catalog.history.disposable.has(options.name_for(file))
+      }
+  }
+
   // A pipe is read before the store is locked, since its writer may be waiting for that lock.
   var piped = Map<Size, List<u8>>()
   for index, file in options.files {
@@ -152,6 +162,13 @@ fn add(folder: Path, options: Add) {
 fn add_files(edit opened: store.Store, options: Add, piped: Map<Size, List<u8>>) {
   claim every name, entry in old opened.catalog.files {
     opened.catalog.design_of(name) == entry.design
+  }
+
+  claim history.forgets_just([], old opened.catalog.history, opened.catalog.history)
+  claim if succeeds {
+    every file in options.files {
+      not opened.catalog.history.disposable.has(options.name_for(file))
+    }
   }
 
   claim if succeeds {
@@ -215,6 +232,7 @@ fn remove(folder: Path, names: [Text]) {
   claim before store.commit(_, saved) {
     last store.load returned loaded
       and saved.catalog.limits == loaded.catalog.limits
+      and identical(saved.catalog.history, loaded.catalog.history)
       and every name: Text {
         saved.catalog.design_of(name)
           == if names.has(name) { none } else { loaded.catalog.design_of(name) }
@@ -229,6 +247,7 @@ fn set_favorites(folder: Path, names: [Text], is_favorite: Bool) {
   claim before store.commit(_, saved) {
     last store.load returned loaded
       and saved.catalog.limits == loaded.catalog.limits
+      and identical(saved.catalog.history, loaded.catalog.history)
       and changes.marks_just(names, is_favorite, loaded.catalog, saved.catalog)
   }
 
@@ -249,6 +268,7 @@ fn repack_store(folder: Path, options: Repack) {
       and saved.catalog.limits.steps == (options.max_steps else loaded.catalog.limits.steps)
       and saved.catalog.limits.favorite_steps
         == (options.favorite_steps else loaded.catalog.limits.favorite_steps)
+      and identical(saved.catalog.history, loaded.catalog.history)
       and every name: Text {
         saved.catalog.design_of(name) == loaded.catalog.design_of(name)
       }
@@ -270,6 +290,14 @@ fn repack_store(folder: Path, options: Repack) {
 }
 
 fn save(folder: Path, working_folder: Path, note: Str) {
+  claim if succeeds { store.commit returned _ and pack.write never failed }
+  claim before store.commit(_, saved) {
+    last store.load returned loaded
+      and saved.catalog.limits == loaded.catalog.limits
+      and snapshots.only_adds_one(loaded.catalog, saved.catalog)
+      and snapshots.has_what_was_read(saved.catalog, loaded.catalog.history.next_number)
+  }
+
   var line = ""
   store.change(folder, (edit opened) => {
     number = opened.catalog.history.next_number
@@ -283,6 +311,14 @@ fn save(folder: Path, working_folder: Path, note: Str) {
 }
 
 fn forget(folder: Path, numbers: [Int]) {
+  claim if succeeds { store.commit returned _ and pack.write never failed }
+  claim before store.commit(_, saved) {
+    last store.load returned loaded
+      and saved.catalog.limits == loaded.catalog.limits
+      and history.forgets_just(numbers, loaded.catalog.history, saved.catalog.history)
+      and snapshots.only_drops_unwanted(loaded.catalog, saved.catalog)
+  }
+
   store.change(folder, (edit opened) => snapshots.forget(edit opened, numbers))
 }
 

@@ -17,6 +17,7 @@ pub fn repack(edit store: Store, limits: Limits) {
   }
 
   claim if succeeds { store.catalog.limits == limits }
+  claim identical(store.catalog.history, old store.catalog.history)
 
   names = names_by_rank(store.catalog)
   placements = plan.arrange(measure(store, names, limits))

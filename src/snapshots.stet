@@ -3,37 +3,92 @@ import io
 import sha256
 import ./catalog { Catalog, Digest }
 import ./changes
-import ./history { Snapshot }
+import ./history { Snapshot, forgets_just, records_one }
 import ./new_folder
+import ./pack
 import ./problem { Problem }
 import ./store { Store }
 import ./working
 
 // Holds one file at a time, so the folder may be larger than memory.
 pub fn save(edit store: Store, folder: Path, note: Str) {
+  claim if succeeds { only_adds_one(old store.catalog, store.catalog) }
+  claim if succeeds {
+    has_what_was_read(store.catalog, old store.catalog.history.next_number)
+  }
+
+  claim if succeeds { pack.write never failed }
+
   if io.is_within(folder, store.folder) { fail Problem.folder_in_store(folder.display()) }
   time = Clock.now()
   top = io.Folder.open_to_read(folder)
   latest = store.catalog.history.latest_versions()
-
-  var history = store.catalog.history, versions = Map<Text, Text>(), made = Set<Text>()
-  for path in working.list_files(top, store.folder) {
-    contents = top.read(path)
-    digest = sha256.sha256(contents)
-    if held_version(store.catalog, path, digest) is some(name) {
-      changes.mend(edit store, name, contents, digest)
-      versions[path] = name
-    } else {
-      name = "{path}@{history.next_number}"
-      if store.catalog.files.has(name) { fail Problem.version_name_taken(name) }
-      changes.insert(edit store, name, contents, digest, previous: latest.get(path))
-      versions[path] = name
-      made.add(name)
+  paths = working.list_files(top, store.folder)
+  var versions = Map<Text, Text>(), made = Set<Text>()
+  for done, path in paths {
+    invariant every name, entry in old store.catalog.files {
+      store.catalog.design_of(name) == entry.design
     }
+
+    invariant every name in made { not (old store.catalog.files).has(name) }
+    invariant every other: Text { versions.has(other) == paths[..done].has(other) }
+    invariant every other, name in versions { was_read(other, name, store.catalog) }
+
+    (name, is_new) = save_file(edit store, path, top.read(path), latest.get(path))
+    versions[path] = name
+    if is_new { made.add(name) }
   }
 
+  var history = store.catalog.history
   history.record(Snapshot { time, note, versions }, made)
   store.catalog.set_history(history)
+}
+
+// Returns the name of a file's version, and whether that's new.
+fn save_file(edit store: Store, path: Str, contents: [u8], previous: Text?) -> (Text, Bool) {
+  claim if succeeds {
+    store.catalog.design_of(result.0)?.digest == sha256.sha256(contents)
+      and result.1 == not (old store.catalog.files).has(result.0)
+      and pack.write never failed
+  }
+
+  claim every name, entry in old store.catalog.files {
+    store.catalog.design_of(name) == entry.design
+  }
+
+  digest = sha256.sha256(contents)
+  if held_version(store.catalog, path, digest) is some(name) {
+    changes.mend(edit store, name, contents, digest)
+    return (name, false)
+  }
+
+  name = "{path}@{store.catalog.history.next_number}"
+  if store.catalog.files.has(name) { fail Problem.version_name_taken(name) }
+  changes.insert(edit store, name, contents, digest, previous)
+  (name, true)
+}
+
+// Whether a snapshot is new, and no other has changed, nor has any file or its right to stay.
+pub spec fn only_adds_one(before: Catalog, after: Catalog) -> Bool {
+  records_one(before.history, after.history) and every name, entry in before.files {
+    after.design_of(name) == entry.design
+      and after.history.disposable.has(name) == before.history.disposable.has(name)
+  }
+}
+
+// Whether a snapshot has just the paths that were listed, each with the bytes that were read there.
+pub spec fn has_what_was_read(catalog: Catalog, number: Int) -> Bool {
+  catalog.history.snapshots.get(number) is some(snapshot)
+    and (any working.list_files returned paths {
+      every path: Text { snapshot.versions.has(path) == paths.has(path) }
+    })
+    and every path, name in snapshot.versions { was_read(path, name, catalog) }
+}
+
+spec fn was_read(path: Str, name: Str, catalog: Catalog) -> Bool {
+  any io.Folder.read(_, from, _) returned contents {
+    from == path and catalog.design_of(name)?.digest == sha256.sha256(contents)
+  }
 }
 
 // Returns the version with these contents that some snapshot has at this path.
@@ -59,6 +114,23 @@ pub fn summary(before: Map<Text, Text>, after: Map<Text, Text>) -> Text {
 
 // Holds one file at a time, as `save` does.
 pub fn check_out(store: Store, number: Int, folder: Path) {
+  // Only the snapshot's own paths are written, each with its version's bytes.
+  claim before new_folder.add_file(_, path, contents) {
+    store.catalog.history.snapshots.get(number) is some(saved)
+      and saved.versions.get(path) is some(name)
+      and store.catalog.design_of(name) is some(design)
+      and design.describes(contents)
+  }
+
+  // The folder only takes its name once all of them have been.
+  claim before io.Folder.rename_new {
+    store.catalog.history.snapshots.get(number) is some(saved) and every path, _ in saved.versions {
+      any new_folder.add_file(_, added, _) returned _ { added == path }
+    }
+  }
+
+  claim if succeeds { io.Folder.rename_new returned _ }
+
   snapshot = store.catalog.history.snapshot(number)
   if io.is_within(folder, store.folder) { fail Problem.folder_in_store(folder.display()) }
   new_folder.create(folder, tree => {
@@ -67,6 +139,13 @@ pub fn check_out(store: Store, number: Int, folder: Path) {
 }
 
 pub fn forget(edit store: Store, numbers: [Int]) {
+  claim if succeeds {
+    forgets_just(numbers, old store.catalog.history, store.catalog.history)
+  }
+
+  claim if succeeds { only_drops_unwanted(old store.catalog, store.catalog) }
+  claim if succeeds { pack.write never failed }
+
   var history = store.catalog.history
   released = history.forget(numbers)
   store.catalog.set_history(history)
@@ -76,9 +155,22 @@ pub fn forget(edit store: Store, numbers: [Int]) {
   changes.remove(edit store, unwanted)
 }
 
+// Whether every design is as it was, unless it's gone and was a version that nobody wanted.
+pub spec fn only_drops_unwanted(before: Catalog, after: Catalog) -> Bool {
+  every name: Text {
+    after.design_of(name) == before.design_of(name)
+      or (not after.files.has(name)
+        and before.history.disposable.has(name)
+        and not after.history.holds(name)
+        and before.design_of(name)?.is_favorite == false)
+  }
+}
+
 // A damaged file can't be moved off its base, and may itself be the base of a version. Then neither
 // `remove` nor `forget` could go first. So unless a snapshot holds that file, its base stays.
 fn spare_bases(store: Store, edit unwanted: Set<Text>) {
+  claim every name in unwanted { (old unwanted).has(name) }
+
   held = store.catalog.history.held_versions()
   var pending = store.catalog.orphans(unwanted).filter(name => not held.has(name))
   while pending.pop() is some(name) {
