@@ -40,6 +40,40 @@ each new pack gets the usual permissions.
 On four cores, 300 files of 20 MB (6 GB) took about 30 s to add and 30 s to repack, and ended up in
 134 MB. Getting one back took 0.04 s. Each core holds a few whole files in memory, there 360 MB in all.
 
+## Snapshots
+A snapshot is every file below a folder, hidden ones too. Here is a day's work on the folder `flask`:
+
+    $ bottles shelf save flask
+    Snapshot 1: 3 new, 0 changed, 0 gone, 0 unchanged
+    $ bottles shelf save flask --note "wider shoulder"
+    Snapshot 2: 1 new, 1 changed, 0 gone, 2 unchanged
+    $ bottles shelf log
+    1	2027-01-08 09:12	3	
+    2	2027-01-08 14:05	4	wider shoulder
+    $ bottles shelf list 2
+    .views@2
+    caps/gold.mtl@1
+    caps/round.obj@1
+    round.obj@2
+    $ bottles shelf checkout 1 morning      # a new folder, as flask was at 09:12 UTC
+    $ bottles shelf favorite round.obj@1    # this version will outlast its snapshot
+    $ bottles shelf forget 1
+
+A new or changed file becomes the version `PATH@N`, unless a snapshot already holds that path with those
+bytes. A version is a stored file like any other, but `remove` refuses it while a snapshot holds it.
+`forget` deletes the versions that only those snapshots held, except favorites and any that you've also
+given to `add`. Empty folders, permissions and times aren't kept, and a link, pipe or device refuses the
+save. The store may be below the folder, and is left out.
+
+If `verify` finds a snapshot damaged, save a folder that has those files, or add each again, as in
+`add round.obj --as round.obj@1`. Or forget all the damaged snapshots together, and remove the damaged
+files that are left. Then repack.
+
+`save` and `checkout` go a file at a time. 150 files of 20 MB took 22 s and 184 MB of memory to save,
+9 s to save again, and 9 s to check out. As with `add`, each new file has its own pack and is compared
+with every stored file's samples, so 8,000 tiny files took 63 s the first time, and 0.6 s after that.
+Each snapshot adds about twice the length of its paths to the catalog.
+
 ## Backups
 Back up the whole folder, and **restore it into an empty folder**. Copied over a live store, a backup
 brings an older catalog, so `verify` and every change are refused, name the newer packs and delete
@@ -49,6 +83,7 @@ none. Put the latest catalog back, or move those packs away. That protection has
 - A killed change's pack numbers are used again. If the backup has such a pack, the copying itself
   overwrites the later pack of that name.
 - If there's no newer pack, nothing shows that the catalog is older, and the store goes on from it.
+  It then gives out the numbers of the snapshots that came after the backup again.
 
 ## What's proved
 The proofs know a file by its size and its SHA-256, and trust Stet's library to do what it says.
@@ -59,13 +94,22 @@ The proofs know a file by its size and its SHA-256, and trust Stet's library to 
   it from the base that its entry names. The entry points to where they were appended.
 - In any catalog, every file leads through its bases to a whole copy within its limit, and every
   difference is smaller than its file. Every command keeps these rules, so `remove` strands nothing.
+  Every version that a snapshot holds is there too.
 - The catalog that a command saves holds the same designs as the one that it loaded, except that:
   - `add` also has what it read from each named file. That it adds no others is only tested.
   - `remove` lacks just the named files.
   - `favorite` and `unfavorite` change just the named files' marks.
+  - `save` also has its new versions. That it adds no others is only tested.
+  - `forget` may lack some files, but each was made by a save, has never been named by `add`, isn't a
+    favorite and is in no remaining snapshot. That it deletes all of those is only tested.
   - `repack` has the limits that were asked for. The other commands keep the limits.
-- One of those commands only succeeds if none of its packs failed to be written, and its catalog has
-  been synced and renamed into place. Those bytes read back as the same catalog.
+- It has the same snapshots too, except that `forget` lacks just the named ones, and `save` has one more,
+  under a number that's never been used. That one has just the paths that were listed, each with a
+  version of the bytes that were read there. Listing the folder is only tested.
+- `checkout` only writes its snapshot's paths, each with its version's bytes, and the folder only takes
+  its name once all have been written. Writing a file and keeping it inside the folder are only tested.
+- A change only succeeds if none of its packs failed to be written, and its catalog has been
+  synced and renamed into place. Those bytes read back as the same catalog.
 - A pack is only written after its name was found to be free.
 - A pack is only deleted after a catalog that doesn't use it has been saved, or as a leftover that the
   loaded catalog doesn't use. If it's newer than that catalog, every such pack must have been found to
@@ -79,10 +123,11 @@ The proofs know a file by its size and its SHA-256, and trust Stet's library to 
 - `init` only saves a catalog in a folder that it found empty, apart from unfinished saves.
 - `get` only touches its output once the named file has been rebuilt and checked.
 - No index, sum or check in this program's own code can stop it in a panic, short of 64 PiB of files
-  or 2^56 packs. It can still run out of memory.
+  or 2^56 packs or saves. It can still run out of memory.
 
 ## What's checked as it runs
-- Each catalog that's read is checked against its seal, and the rules on bases, steps and sizes.
+- Each catalog that's read is checked against its seal, and the rules on bases, steps, sizes and
+  snapshots.
 - Each file that's rebuilt is checked against its SHA-256, so damage gives an error and no bytes.
 
 ## What's only tested
@@ -94,11 +139,15 @@ The proofs know a file by its size and its SHA-256, and trust Stet's library to 
   no other command.
 - That a backup from any moment of a change, copied over the store, costs no later change's pack, and
   that a killed change leaves nothing to clear by hand.
+- That a save shares and mends versions, tries a changed file's latest version as its base, and is
+  refused when it should be, and what `save`, `log`, `list` and `verify` print. Random days of work are
+  compared with a plain model, and `verify`'s advice is followed after a pack is lost.
 - That a pack's number leads to the right file, when it's written, read or deleted.
 - That sampling finds the relatives, that differences and trees are small, that repacking under the
   same limits never stores the files in more bytes, and that the report's figures are right.
 
 ## The code
 In src/, `sketch` samples files, `differ` and `delta` make and apply differences, and `plan` chooses
-the trees. `catalog` holds the rules, and `pack` and `store` the files on disk. `changes`, `repack`
-and `report` do the commands that `main` reads.
+the trees. `catalog` holds the rules, `history` the snapshots, and `pack` and `store` the files on disk.
+`working` lists a folder to save, and `new_folder` makes one for a checkout. `changes`, `snapshots`,
+`repack` and `report` do the commands that `main` reads.
