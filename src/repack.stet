@@ -206,6 +206,7 @@ fn pack_files(store: Store, links: [Link], limits: Limits, edit writer: pack.Wri
 
     if done == batch_start + batch.size {
       batch = cores.map(links[done..].first_items(batch_size), next => payload(store, next))
+      prove every i, made in batch { made.is_for(links[done + i], store.catalog) }
       batch_start = done
     }
 
