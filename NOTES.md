@@ -1,12 +1,12 @@
 # Notes
 
 ## Open questions
-- **Is a version "a file that I added" once `add` has been given its name and its bytes?** Here it is,
-  even if that `add` only mended it. So it outlasts its snapshots, as a favorite does, until it's removed.
-- **What should `forget` do with a version that a damaged file is based on?** That file can't be stored
-  in another way, and rule 3 forbids stranding it. If a remaining snapshot holds it, `forget` is refused,
-  as `remove` would be: mend it, or forget those snapshots together. Otherwise its base stays as an
-  ordinary file, with a warning, since `remove` and `forget` could each be waiting for the other.
+- **Should `rename --replace` delete a version that a snapshot holds?** The ticket says that the other
+  file is deleted, but rule 9 needs it. So that rename is refused, as `remove` would be, even if the bytes
+  are the same. Rename that version out of the way first, or forget its snapshots.
+- **Should a renamed version outlast its snapshots?** Here it doesn't, since only its name changes. So
+  after `rename round.obj@2 final.obj`, forgetting its last snapshot deletes `final.obj`, unless it's a
+  favorite or has been given to `add`.
 
 ## Rules that must always hold
 1. Every file comes back byte for byte. If the disk has damaged it, I'm told, and get no wrong bytes.
@@ -21,9 +21,11 @@
 8. No restored backup leads the program to delete a pack that the latest catalog needs, except that if
    the only newer packs are those of the very change that the backup caught, it may count as killed.
 9. Until I forget a snapshot, it checks out with exactly the paths and bytes that I saved, whatever I
-   save, add, remove, forget or repack meanwhile.
+   save, add, rename, remove, forget or repack meanwhile.
 10. Forgetting deletes only versions that no remaining snapshot holds, and never a favorite or a file
     that I added.
+11. After a rename, the new name gives exactly the bytes that the old one gave before it.
+12. A rename happens whole or not at all, and one that's refused changes nothing.
 
 ## Other rules
 - A step is one difference applied, so a whole copy takes 0. Each store has its own limits: 4 steps
@@ -42,6 +44,11 @@
 - Each new pack gets the usual permissions of a new file, whatever the design or the old packs had.
 - `add` stores a file under the last part of its path, and names are compared exactly.
 - If a command names several files and one is refused, it changes nothing.
+- A renamed file keeps its favorite mark, and its old name is free. The new name may be any but an empty
+  one. Renaming a stored file to its own name succeeds, and leaves it as it is.
+- `rename` refuses a name that another file has, even with the same bytes. `--replace` deletes that file
+  and its mark as `remove` would, so it's refused if a damaged file is based on it.
+- A damaged file can be renamed, even with `--replace`, and stays damaged.
 - `init` needs a new or empty folder.
 - `get -o` replaces the file that it names, but never writes inside the store's folder.
 - The store's limit holds for favorites too, even if theirs is set higher.
@@ -76,6 +83,12 @@
 - `save` reads one file at a time, so a file that's edited meanwhile is saved as it was at its turn.
 - A note can't have a tab or any of Unicode's line breaks. A path can, and `list` prints it as it is.
 - `remove` refuses a version that a snapshot holds, and names those snapshots.
+- A renamed version stays in its snapshots at the same paths. `list` shows its new name, and saves share it.
+- A version counts as a file that I added once `add` has been given its name and its bytes, even if that
+  only mended it. So it outlasts its snapshots, as a favorite does, until it's removed.
+- `forget` is refused if a damaged file that a remaining snapshot holds is based on a version that would
+  go: mend it, or forget those snapshots together. If no snapshot holds the damaged file, its base stays
+  as an ordinary file, with a warning.
 - A checkout appears whole or not at all. It's built in `.partial-tree-of-NAME` beside its folder, so
   NAME has to be 17 bytes shorter than the disk allows. A kill can leave that behind, until the next
   checkout that makes the same folder.
