@@ -131,6 +131,19 @@ pub fn Catalog.remove(edit self, removed: Set<Text>) {
   @files.retain((name, _) => not removed.has(name))
 }
 
+// Gives a file a free name. The files that are based on it follow, and so do its snapshots.
+pub fn Catalog.rename(edit self, from: Str, to: Str) {
+  proved require @files.has(from), not @files.has(to)
+
+  moved = @files.swap_remove(from) else never
+  @files[to] = moved
+  for _, edit entry in @files {
+    if entry.base == from { entry.base = to }
+  }
+
+  @history.rename(from, to)
+}
+
 pub fn Catalog.set_history(edit self, take history: History) {
   proved require every _, snapshot in history.snapshots {
     every _, name in snapshot.versions { @files.has(name) }

@@ -121,6 +121,13 @@ pub fn remove(edit store: Store, names: Set<Text>) {
   store.catalog.remove(names)
 }
 
+pub fn rename(edit store: Store, from: Str, to: Str) {
+  _ = store.entry(from)
+  if from == to { return }
+  if store.catalog.files.has(to) { fail Problem.new_name_taken(to) }
+  store.catalog.rename(from, to)
+}
+
 // A file that's too deep for a favorite moves toward a root at once.
 pub fn set_favorite(edit store: Store, name: Str, is_favorite: Bool) {
   claim if succeeds {

@@ -39,6 +39,17 @@ pub fn History.record(edit self, take snapshot: Snapshot, made: Set<Text>) {
 // Lets a version outlast its snapshots.
 pub fn History.keep(edit self, name: Str) { _ = @disposable.swap_remove(name) }
 
+// The snapshots go on holding a version under its new name, and it's as disposable as it was.
+pub fn History.rename(edit self, from: Str, to: Str) {
+  for _, edit snapshot in @snapshots {
+    for _, edit name in snapshot.versions {
+      if name == from { name = to }
+    }
+  }
+
+  if @disposable.swap_remove(from) { @disposable.add(to) } else { @keep(to) }
+}
+
 // Returns the disposable files that no snapshot holds any more.
 pub fn History.forget(edit self, numbers: [Int]) -> List<Text> {
   claim succeeds == every number in numbers { (old @snapshots).has(number) }

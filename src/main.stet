@@ -44,7 +44,17 @@ claim never uses new_folder.add_file except [snapshots.check_out]
 claim never uses pack.remove except [store.change]
 claim never uses pack.withdraw except [store.change]
 claim never uses io.rename except [pack.rename, store.commit]
-claim never uses store.change except [add, remove, set_favorites, repack_store, save, forget]
+
+claim never uses store.change except [
+  add,
+  remove,
+  rename,
+  set_favorites,
+  repack_store,
+  save,
+  forget,
+]
+
 claim never uses store.save except [store.create, store.change]
 
 // A new pack is synced, and is never written over a sealed one.
@@ -70,6 +80,7 @@ type Command =
   | add(Add)  // store files
   | get(name: Text, Get)  // get a file back
   | remove(names: Names)  // delete files
+  | rename(old_name: Text, new_name: Name)  // give a file another name
   | favorite(names: Names)  // keep files close to a whole copy
   | unfavorite(names: Names)  // treat them like the rest again
   | repack(Repack)  // rearrange every file into one new pack
@@ -242,6 +253,10 @@ fn remove(folder: Path, names: [Text]) {
   store.change(folder, (edit opened) => changes.remove(edit opened, Set.of(names)))
 }
 
+fn rename(folder: Path, from: Str, to: Str) {
+  store.change(folder, (edit opened) => changes.rename(edit opened, from, to))
+}
+
 fn set_favorites(folder: Path, names: [Text], is_favorite: Bool) {
   claim if succeeds { store.commit returned _ and pack.write never failed }
   claim before store.commit(_, saved) {
@@ -343,6 +358,7 @@ fn run(folder: Path, command: Command) {
     :add(options) => add(folder, options)
     :get(name, options) => get(folder, name, options.out?.path())
     :remove(names) => remove(folder, names)
+    :rename(from, to) => rename(folder, from, to)
     :favorite(names) => set_favorites(folder, names, true)
     :unfavorite(names) => set_favorites(folder, names, false)
     :repack(options) => repack_store(folder, options)

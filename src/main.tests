@@ -772,8 +772,7 @@ test "a version never takes the name of an added file, even one with its bytes" 
     write_file("work/round", bottle(1))
     expect_refusal(
       "store save work",
-      `a new version needs the name "round@1", which another stored file has. `
-        + "Add that file under another name, and remove it",
+      `a new version needs the name "round@1", which another stored file has. Rename that file`,
     )
   })
 }
@@ -1160,5 +1159,108 @@ test "a restored backup costs none of a later save's versions" with scenarios {
     write_file("store/catalog", latest)
     _ = ok("checkout 3 monday")
     expect files_in("monday") == files_in("work")
+  })
+}
+
+test "a renamed file keeps its bytes, its mark and its place, and frees its old name"
+    with scenarios {
+  with_store(() => {
+    _ = ok("add round capped sloped")
+    _ = ok("favorite capped")
+    packs = store_files()
+    expect ok("rename capped final") == ""
+    expect shape() == "final<round round sloped<final" and store_files() == packs
+    expect ok("report").contains("final *")
+    expect_refusal("store get capped", `"capped" isn't in the store`)
+
+    _ = ok("add square --as capped")
+    expect not ok("report").contains("capped *")
+    expect retrieved("final") == contents_of("capped") and retrieved("capped") == bottle(2)
+    expect retrieved("sloped") == contents_of("sloped")
+    expect_refusal(
+      "store add square --as final",
+      `"final" is already stored with other contents. Choose a name with --as`,
+    )
+  })
+}
+
+test "a new name may be any that add takes" with scenarios {
+  name = each("caps/../gold cap", "-n", "--replace", "round@1", "two\nlines", "épaule")
+  with_store(() => {
+    _ = ok("add square '--as={name}'")
+    _ = ok("remove -- '{name}'")
+    _ = ok("add round")
+    _ = ok("rename -- round '{name}'")
+    _ = ok("get -o out -- '{name}'")
+    expect shape() == name and contents_of("out") == bottle(1)
+  })
+}
+
+test "a refused rename changes nothing, and nor does one to the same name" with scenarios {
+  with_store(() => {
+    _ = ok("add round square")
+    _ = ok("add round --as twin")
+    _ = ok("favorite round")
+    before = files_in("store")
+
+    for name in ["final", "round", "oval"] {
+      expect_refusal("store rename oval {name}", `"oval" isn't in the store`)
+    }
+
+    for name in ["square", "twin"] {
+      expect_refusal("store rename round {name}", "another file has the name \"{name}\"")
+    }
+
+    for operands in ["round ''", "round", "round oval final"] {
+      expect run_command("store rename {operands}").exit_code == 2
+    }
+
+    expect ok("rename round round") == ""
+    expect files_in("store") == before
+  })
+}
+
+test "a damaged file can be renamed, and mended under its new name" with scenarios {
+  with_store(() => {
+    _ = ok("add round capped")
+    flip_byte("store/000001.pack", 100)
+    _ = ok("rename round final")
+    expect_refusal("store get final", `"final" is damaged`)
+    _ = ok("add round --as final")
+    expect retrieved("capped") == contents_of("capped")
+  })
+}
+
+test "a renamed version stays in its snapshots, and is still shared" with scenarios {
+  with_three_snapshots(() => {
+    _ = ok("rename b@1 flask")
+    _ = ok("add round --as b@1")
+    expect saved() == "Snapshot 4: 0 new, 0 changed, 0 gone, 2 unchanged"
+    expect ok("list 1") == "a@1\nflask\n" and ok("list 4") == "a@3\nflask\n"
+    _ = ok("checkout 3 monday")
+    expect files_in("monday") == files_in("work")
+    expect_refusal(
+      "store remove flask",
+      `"flask" can't be removed, since it's in snapshots 1, 2, 3, 4`,
+    )
+  })
+}
+
+test "a rename doesn't change which files outlast their snapshots" with scenarios {
+  with_three_snapshots(() => {
+    for step in ["favorite a@1", "add capped --as a@2", "add round"] { _ = ok(step) }
+    for names in ["a@1 liked", "a@2 added", "a@3 draft", "round a@3"] { _ = ok("rename {names}") }
+    _ = ok("forget 1 2 3")
+    expect shape() == "a@3<liked added<liked liked"
+  })
+}
+
+test "a version that has the name that a save needs can be renamed out of its way" with scenarios {
+  with_three_snapshots(() => {
+    _ = ok("rename a@1 a@4")
+    write_file("work/a", bottle(3))
+    expect run_command("store save work").stderr.contains("Rename that file")
+    _ = ok("rename a@4 first")
+    expect saved() == "Snapshot 4: 0 new, 1 changed, 0 gone, 1 unchanged"
   })
 }

@@ -6,6 +6,7 @@ pub type Problem =
   | no_such_file(name: Text)
   | no_such_snapshot(number: Int)
   | name_taken(name: Text)
+  | new_name_taken(name: Text)
   | held(name: Text, snapshots: List<Int>)
   | version_name_taken(name: Text)
   | not_a_file(path: Text, kind: Text)
@@ -30,11 +31,12 @@ pub Problem is Shown {
       :no_such_snapshot(number) => "there's no snapshot {number}"
       :name_taken(name) =>
         "\"{name}\" is already stored with other contents. Choose a name with --as"
+      :new_name_taken(name) => "another file has the name \"{name}\""
       :held(name, snapshots) => "\"{name}\" can't be removed, since it's in "
         + (if snapshots.size == 1 { "snapshot " } else { "snapshots " })
         + snapshots.map(number => "{number}").join(", ")
       :version_name_taken(name) => "a new version needs the name \"{name}\", which another stored "
-        + "file has. Add that file under another name, and remove it"
+        + "file has. Rename that file"
       :not_a_file(path, kind) => "\"{path}\" is {kind}, and only files and folders can be saved"
       :not_utf8(path) => "\"{path}\" can't be saved, since its path isn't UTF-8"
       :folder_in_store(folder) => "\"{folder}\" is the store's own folder, or is inside it"
