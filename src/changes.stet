@@ -121,10 +121,15 @@ pub fn remove(edit store: Store, names: Set<Text>) {
   store.catalog.remove(names)
 }
 
-pub fn rename(edit store: Store, from: Str, to: Str) {
+// A file that's replaced goes through `remove`, which looks after its dependents and snapshots.
+pub fn rename(edit store: Store, from: Str, to: Str, may_replace: Bool) {
   _ = store.entry(from)
   if from == to { return }
-  if store.catalog.files.has(to) { fail Problem.new_name_taken(to) }
+  if store.catalog.files.has(to) {
+    if not may_replace { fail Problem.new_name_taken(to) }
+    remove(edit store, Set.of([to]))
+  }
+
   store.catalog.rename(from, to)
 }
 

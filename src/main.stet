@@ -80,7 +80,7 @@ type Command =
   | add(Add)  // store files
   | get(name: Text, Get)  // get a file back
   | remove(names: Names)  // delete files
-  | rename(old_name: Text, new_name: Name)  // give a file another name
+  | rename(old_name: Text, new_name: Name, Rename)  // give a file another name
   | favorite(names: Names)  // keep files close to a whole copy
   | unfavorite(names: Names)  // treat them like the rest again
   | repack(Repack)  // rearrange every file into one new pack
@@ -104,6 +104,10 @@ data Add {
 
 data Get {
   out: cli.File?,  // write it here, and not to standard output
+}
+
+data Rename {
+  replace: Bool,  // delete any other file that has the new name
 }
 
 data Repack {
@@ -253,8 +257,8 @@ fn remove(folder: Path, names: [Text]) {
   store.change(folder, (edit opened) => changes.remove(edit opened, Set.of(names)))
 }
 
-fn rename(folder: Path, from: Str, to: Str) {
-  store.change(folder, (edit opened) => changes.rename(edit opened, from, to))
+fn rename(folder: Path, from: Str, to: Str, may_replace: Bool) {
+  store.change(folder, (edit opened) => changes.rename(edit opened, from, to, may_replace))
 }
 
 fn set_favorites(folder: Path, names: [Text], is_favorite: Bool) {
@@ -358,7 +362,7 @@ fn run(folder: Path, command: Command) {
     :add(options) => add(folder, options)
     :get(name, options) => get(folder, name, options.out?.path())
     :remove(names) => remove(folder, names)
-    :rename(from, to) => rename(folder, from, to)
+    :rename(from, to, options) => rename(folder, from, to, options.replace)
     :favorite(names) => set_favorites(folder, names, true)
     :unfavorite(names) => set_favorites(folder, names, false)
     :repack(options) => repack_store(folder, options)

@@ -1197,6 +1197,7 @@ test "a new name may be any that add takes" with scenarios {
 }
 
 test "a refused rename changes nothing, and nor does one to the same name" with scenarios {
+  option = each("", "--replace")
   with_store(() => {
     _ = ok("add round square")
     _ = ok("add round --as twin")
@@ -1204,18 +1205,21 @@ test "a refused rename changes nothing, and nor does one to the same name" with 
     before = files_in("store")
 
     for name in ["final", "round", "oval"] {
-      expect_refusal("store rename oval {name}", `"oval" isn't in the store`)
+      expect_refusal("store rename oval {name} {option}", `"oval" isn't in the store`)
     }
 
     for name in ["square", "twin"] {
-      expect_refusal("store rename round {name}", "another file has the name \"{name}\"")
+      expect_refusal(
+        "store rename round {name}",
+        "another file has the name \"{name}\". To delete it, use --replace",
+      )
     }
 
     for operands in ["round ''", "round", "round oval final"] {
-      expect run_command("store rename {operands}").exit_code == 2
+      expect run_command("store rename {operands} {option}").exit_code == 2
     }
 
-    expect ok("rename round round") == ""
+    expect ok("rename round round {option}") == ""
     expect files_in("store") == before
   })
 }
@@ -1262,5 +1266,89 @@ test "a version that has the name that a save needs can be renamed out of its wa
     expect run_command("store save work").stderr.contains("Rename that file")
     _ = ok("rename a@4 first")
     expect saved() == "Snapshot 4: 0 new, 1 changed, 0 gone, 1 unchanged"
+  })
+}
+
+test "a replaced file goes with its mark and its pack, and a free name needs no replacing"
+    with scenarios {
+  marked = each("round", "square")
+  with_store(() => {
+    _ = ok("add round square")
+    _ = ok("favorite {marked}")
+    expect ok("rename round square --replace") == ""
+    expect shape() == "square" and store_files() == ["000001.pack", "catalog"]
+    expect ok("rename --replace square final") == ""
+    expect shape() == "final" and retrieved("final") == contents_of("round")
+    expect ok("report").contains("final *") == (marked == "round")
+  })
+}
+
+test "replacing a relative strands nothing, whichever is based on the other" with scenarios {
+  (from, to, other, expected) = each(
+    ("capped", "round", "sloped", "round sloped<round"),
+    ("sloped", "round", "capped", "capped round<capped"),
+    ("round", "capped", "sloped", "capped sloped<capped"),
+    ("sloped", "capped", "round", "capped<round round"),
+    ("round", "sloped", "capped", "capped<sloped sloped"),
+  )
+
+  with_store(() => {
+    _ = ok("add round capped sloped")
+    _ = ok("rename {from} {to} --replace")
+    expect shape() == expected
+    expect retrieved(to) == contents_of(from) and retrieved(other) == contents_of(other)
+  })
+}
+
+test "a damaged file can be replaced, but not its base" with scenarios {
+  with_store(() => {
+    _ = ok("add round capped square")
+    flip_byte("store/000002.pack", 50)
+    before = files_in("store")
+    for name in ["square", "capped"] {
+      expect_refusal("store rename {name} round --replace", `"capped" is damaged`)
+    }
+
+    expect files_in("store") == before
+    _ = ok("rename square capped --replace")
+    _ = ok("verify")
+  })
+}
+
+test "a version can't be replaced until its snapshots are forgotten" with scenarios {
+  source = each("sloped", "capped")
+  with_three_snapshots(() => {
+    _ = ok("add {source} --as draft")
+    _ = ok("favorite a@2")
+    before = files_in("store")
+    for name in ["draft", "a@1"] {
+      expect_refusal(
+        "store rename {name} a@2 --replace",
+        `"a@2" can't be removed, since it's in snapshot 2`,
+      )
+    }
+
+    _ = ok("rename a@2 a@2 --replace")
+    expect files_in("store") == before
+
+    for step in ["forget 2", "rename draft a@2 --replace", "forget 1 3"] { _ = ok(step) }
+    expect shape() == "a@2" and retrieved("a@2") == contents_of(source)
+  })
+}
+
+test "a mistyped name is mended, and a draft replaces last week's choice" with scenarios {
+  with_store(() => {
+    write_file("ruond.obj", "v 1 2 3\nv 4 5 6\n")
+    write_file("final.obj", "f 9 8\n")
+    expect ok("add ruond.obj final.obj") == ""
+    expect ok("rename ruond.obj round.obj") == ""
+    expect_refusal("store rename ruond.obj other.obj", `"ruond.obj" isn't in the store`)
+    expect_refusal(
+      "store rename round.obj final.obj",
+      `another file has the name "final.obj". To delete it, use --replace`,
+    )
+    expect ok("rename round.obj round.obj --replace") == ""
+    expect ok("rename round.obj final.obj --replace") == ""
+    expect ok("get final.obj") == "v 1 2 3\nv 4 5 6\n"
   })
 }

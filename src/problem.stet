@@ -31,7 +31,7 @@ pub Problem is Shown {
       :no_such_snapshot(number) => "there's no snapshot {number}"
       :name_taken(name) =>
         "\"{name}\" is already stored with other contents. Choose a name with --as"
-      :new_name_taken(name) => "another file has the name \"{name}\""
+      :new_name_taken(name) => "another file has the name \"{name}\". To delete it, use --replace"
       :held(name, snapshots) => "\"{name}\" can't be removed, since it's in "
         + (if snapshots.size == 1 { "snapshot " } else { "snapshots " })
         + snapshots.map(number => "{number}").join(", ")
