@@ -638,6 +638,7 @@ test "the report doesn't count what a pack has lost as space saved" with scenari
 table Trial | command: Str {
   add       | "store add four five"
   remove    | "store remove one"
+  rename    | "store rename three one --replace"
   favorite  | "store favorite three"
   repack    | "store repack --max-steps 1"
   get       | "store get three"
@@ -1089,6 +1090,7 @@ table SnapshotTrial | command: Str {
   save              | "store save work"
   forget            | "store forget 1"
   checkout          | "store checkout 1 monday"
+  rename            | "store rename a@1 final"
   favorite          | "store favorite a@1"
   repack            | "store repack"
 }
@@ -1126,7 +1128,7 @@ test "whatever fails, a checkout appears whole or not at all" with scenarios {
   with_two_snapshots(() => check_all_or_nothing(SnapshotTrial.checkout.command))
 }
 
-test "a save, a forget or a checkout takes turns with other commands" with scenarios {
+test "a save, a forget, a checkout or a rename takes turns with other commands" with scenarios {
   set_time_limit(300s)
   (first, second) = each(
     (SnapshotTrial.save, SnapshotTrial.save),
@@ -1134,6 +1136,9 @@ test "a save, a forget or a checkout takes turns with other commands" with scena
     (SnapshotTrial.forget, SnapshotTrial.favorite),
     (SnapshotTrial.checkout, SnapshotTrial.forget),
     (SnapshotTrial.checkout, SnapshotTrial.repack),
+    (SnapshotTrial.checkout, SnapshotTrial.rename),
+    (SnapshotTrial.rename, SnapshotTrial.forget),
+    (SnapshotTrial.rename, SnapshotTrial.rename),
   )
 
   with_two_snapshots(() => check_concurrent(first.command, second.command, reads: snapshot_reads))
@@ -1351,4 +1356,21 @@ test "a mistyped name is mended, and a draft replaces last week's choice" with s
     expect ok("rename round.obj final.obj --replace") == ""
     expect ok("get final.obj") == "v 1 2 3\nv 4 5 6\n"
   })
+}
+
+test "whatever fails, a rename replaces a base whole or not at all" with scenarios {
+  set_time_limit(300s)
+  with_small_family(
+    () => check_all_or_nothing(
+      Trial.rename.command,
+      reads: reads + ["store get one", "store get two"],
+    )
+  )
+}
+
+test "whatever fails, a version and its snapshots are renamed together" with scenarios {
+  set_time_limit(300s)
+  with_two_snapshots(
+    () => check_all_or_nothing(SnapshotTrial.rename.command, reads: snapshot_reads)
+  )
 }

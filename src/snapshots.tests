@@ -29,6 +29,7 @@ type Action =
   | forget(Number, Number)
   | add(Name, Shape)
   | remove(Name)
+  | rename(Name, Name, may_replace: Bool)
   | set_favorite(Name, Bool)
   | repack(steps: Shape)
 
@@ -73,6 +74,20 @@ fn Model.forget(edit self, numbers: [Int]) -> Bool {
   true
 }
 
+fn Model.rename(edit self, from: Str, to: Str, may_replace: Bool) -> Bool {
+  if from == to { return @files.has(from) }
+  if @files.has(to) and (not may_replace or @holds(to)) { return false }
+  file = @files.swap_remove(from) else return false
+  @files[to] = file
+  for _, edit versions in @snapshots {
+    for edit version in versions {
+      if version.name == from { version.name = to }
+    }
+  }
+
+  true
+}
+
 fn Model.apply(edit self, action: Action) -> Bool {
   match action {
     :edit_and_save(place, shape) => {
@@ -87,6 +102,7 @@ fn Model.apply(edit self, action: Action) -> Bool {
       file.shape == shape
     }
     :remove(name) => not @holds(name.text()) and @files.swap_remove(name.text()) is not none
+    :rename(from, to, may_replace) => @rename(from.text(), to.text(), may_replace)
     :set_favorite(name, is_favorite) => {
       edit file = @files.get(name.text()) else return false
       file.is_favorite = is_favorite
@@ -108,6 +124,8 @@ fn Action.run(self) -> Bool {
     :forget(first, second) => forget(edit store, [first, second])
     :add(name, shape) => changes.add(edit store, name.text(), contents(shape))
     :remove(name) => changes.remove(edit store, Set.of([name.text()]))
+    :rename(from, to, may_replace) =>
+      changes.rename(edit store, from.text(), to.text(), may_replace)
     :set_favorite(name, is_favorite) => changes.set_favorite(edit store, name.text(), is_favorite)
     :repack(steps) => repack.repack(edit store, Limits { steps, favorite_steps: 1 })
   }) catch Problem(_) {
@@ -150,14 +168,35 @@ fn start() {
   io.make_folders("work/caps")
 }
 
-test "every snapshot checks out, and just the right files stay, after every step" (day: Day) {
-  set_time_limit(120s)
+fn compare_with_model(day: List<Action>) {
   start()
   var model = Model {}
   for action in morning + day {
     expect action.run() == model.apply(action)
     model.check()
   }
+}
+
+test "every snapshot checks out, and just the right files stay, after every step" (day: Day) {
+  set_time_limit(120s)
+  compare_with_model(day)
+}
+
+// A random day seldom draws two names that are both stored.
+test "any kind of file can be given any kind of name" {
+  set_time_limit(120s)
+  (liked, added) = (Name { place: :round, number: 1 }, Name { place: :twin, number: 1 })
+  (cap, latest) = (Name { place: :cap, number: 2 }, Name { place: :round, number: 3 })
+  next_version = Name { place: :round, number: 4 }
+  names = [liked, added, cap, latest, next_version]
+  compare_with_model([
+    :set_favorite(liked, true),
+    :add(added, 3),
+    :rename(each(names), each(names), each(false, true)),
+    :edit_and_save(:round, 3),
+    :forget(1, 2),
+    :forget(3, 3),
+  ])
 }
 
 fn find_damage() -> List<Problem> { inspect("store", store => store.find_damage()) }

@@ -14,6 +14,7 @@ type Contents = variant(shoulder: Few, cap: Few) | stranger(cap: Few) | raw(List
 type Action =
   | add(Name, Contents)
   | remove(Name, Name)
+  | rename(Name, Name, may_replace: Bool)
   | set_favorite(Name, Bool)
   | repack
   | set_limits(steps: Few, favorite_steps: Few)
@@ -39,6 +40,22 @@ fn Model.add(edit self, name: Str, contents: List<u8>) {
   }
 }
 
+fn rename_file(from: Str, to: Str, may_replace: Bool) {
+  change("store", (edit store) => changes.rename(edit store, from, to, may_replace))
+}
+
+fn Model.rename(edit self, from: Str, to: Str, may_replace: Bool) {
+  if not @files.has(from) {
+    expect rename_file(from, to, may_replace) fails Problem(:no_such_file(name)) and name == from
+  } else if to != from and @files.has(to) and not may_replace {
+    expect rename_file(from, to, may_replace) fails Problem(:new_name_taken(name)) and name == to
+  } else {
+    rename_file(from, to, may_replace)
+    file = @files.swap_remove(from) else panic("it's there")
+    @files[to] = file
+  }
+}
+
 fn Model.run(edit self, action: Action) {
   match action {
     :add(file, contents) => @add(file.name, contents.bytes())
@@ -47,6 +64,7 @@ fn Model.run(edit self, action: Action) {
       change("store", (edit store) => changes.remove(edit store, names))
       @files.retain((name, _) => not names.has(name))
     }
+    :rename(from, to, may_replace) => @rename(from.name, to.name, may_replace)
     :set_favorite(file, is_favorite) => {
       if not @files.has(file.name) { return }
       change("store", (edit store) => changes.set_favorite(edit store, file.name, is_favorite))

@@ -72,6 +72,13 @@ def two_scans():
     bottles("repack")
     assert check(["scan", "rescan"], 3) == 50
 
+    # The whole copy is replaced by the file that's based on it.
+    [root] = re.findall(r"^\w*scan", bottles("report").decode(), re.MULTILINE)
+    variant = "rescan" if root == "scan" else "scan"
+    bottles("rename", variant, root, "--replace")
+    os.replace(variant, root)
+    check([root], 3)
+
 
 bottles("init")
 many_variants()

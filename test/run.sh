@@ -27,4 +27,15 @@ expect_back round.obj sloped.obj 'gold cap.obj'
 
 "$PROGRAM" store remove round.obj
 expect_back sloped.obj 'gold cap.obj'
+
+# A new name is only a name, even if no file on the disk could have it.
+name='gold cap.obj'
+for next in / . ../caps/gold.obj store/catalog sloped.obj/cap - "$(printf '%05000d' 7)" final.obj; do
+  "$PROGRAM" store rename "$name" "$next"
+  "$PROGRAM" store get "$next" | cmp - 'gold cap.obj'
+  name=$next
+done
+
+"$PROGRAM" store rename sloped.obj final.obj --replace
+"$PROGRAM" store get final.obj | cmp - sloped.obj
 "$PROGRAM" store verify

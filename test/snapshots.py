@@ -59,6 +59,8 @@ def large_folder():
     with open("work/part0/0", "ab") as mesh:
         mesh.write(b"a new cap")
     assert bottles("save", "work") == b"Snapshot 3: 0 new, 1 changed, 0 gone, 539 unchanged\n"
+    bottles("rename", "part1/1@2", "final.obj")
+    assert b"\nfinal.obj\n" in bottles("list", "3")
     bottles("forget", "1", "2")
 
 
