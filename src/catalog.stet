@@ -2,7 +2,7 @@
 import bytes { Bytes }
 import sha256
 import ./delta
-import ./history { History }
+import ./history { History, renames_just }
 import ./sketch { Sketch }
 
 pub type Digest = [u8; 32]
@@ -134,14 +134,33 @@ pub fn Catalog.remove(edit self, removed: Set<Text>) {
 // Gives a file a free name. The files that are based on it follow, and so do its snapshots.
 pub fn Catalog.rename(edit self, from: Str, to: Str) {
   proved require @files.has(from), not @files.has(to)
+  claim @has_moved(from, to, old self)
+  claim renames_just(from, to, old @history, @history)
 
-  moved = @files.swap_remove(from) else never
-  @files[to] = moved
-  for _, edit entry in @files {
-    if entry.base == from { entry.base = to }
+  // Each file is still rebuilt from the same bytes, and on the same base.
+  claim every name, was in old @files {
+    @files.get(if name == from { to } else { name }) is some(entry)
+      and entry.extent == was.extent
+      and if was.base == from { entry.base == to } else { entry.base == was.base }
   }
 
+  @files[to] = @files[from]
+  @files.swap_remove(from)
+  rename_base(edit @files, from, to)
   @history.rename(from, to)
+}
+
+fn rename_base(edit files: Map<Text, Entry>, from: Str, to: Str) {
+  claim every name: Text {
+    match (old files).get(name) {
+      some(was) => files.get(name) == if was.base == from { Entry { ..was, base: to } } else { was }
+      none => not files.has(name)
+    }
+  }
+
+  for _, edit entry in files {
+    if entry.base == from { entry.base = to }
+  }
 }
 
 pub fn Catalog.set_history(edit self, take history: History) {
@@ -264,6 +283,24 @@ pub spec fn Catalog.differs_only_in_depths(self, other: Catalog) -> Bool {
     @design_of(name) == other.design_of(name)
       and if @files.get(name) is some(entry) and other.files.get(name) is some(theirs) {
         entry.base == theirs.base and entry.extent == theirs.extent
+      }
+  }
+}
+
+// Whether a design has left one name for another, mark and all, and no other name has changed.
+pub spec fn Catalog.has_moved(self, from: Str, to: Str, before: Catalog) -> Bool {
+  before.files.has(from) and @design_of(to) == before.design_of(from) and every name: Text {
+    name == to or @design_of(name) == if name == from { none } else { before.design_of(name) }
+  }
+}
+
+// Whether every snapshot is still here, with the same design at each path, whatever its name.
+pub spec fn Catalog.keeps_snapshots(self, before: Catalog) -> Bool {
+  every number, was in before.history.snapshots {
+    @history.snapshots.get(number) is some(now)
+      and (every path, _ in now.versions { was.versions.has(path) })
+      and every path, name in was.versions {
+        now.versions.get(path) is some(current) and @design_of(current) == before.design_of(name)
       }
   }
 }

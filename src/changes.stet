@@ -3,7 +3,7 @@ import cores
 import sha256
 import ./catalog { Catalog, Design, Digest, Entry, Extent, is_orphan }
 import ./differ { Differ, max_edit_overhead }
-import ./history { forgets_just }
+import ./history { forgets_just, renames_just }
 import ./pack
 import ./problem { Problem }
 import ./sketch { Sketch }
@@ -123,6 +123,21 @@ pub fn remove(edit store: Store, names: Set<Text>) {
 
 // A file that's replaced goes through `remove`, which looks after its dependents and snapshots.
 pub fn rename(edit store: Store, from: Str, to: Str, may_replace: Bool) {
+  claim if succeeds { store.catalog.has_moved(from, to, old store.catalog) }
+  claim if succeeds {
+    renames_just(from, to, old store.catalog.history, store.catalog.history)
+  }
+
+  claim if succeeds { store.catalog.keeps_snapshots(old store.catalog) }
+  claim if succeeds { pack.write never failed }
+
+  // A file is only deleted on request. If none is in the way, any stored file can be renamed.
+  claim if from != to and (old store.catalog.files).has(to) {
+    may_replace or fails
+  } else {
+    succeeds == (old store.catalog.files).has(from) and pack.write never called
+  }
+
   _ = store.entry(from)
   if from == to { return }
   if store.catalog.files.has(to) {

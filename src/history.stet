@@ -13,6 +13,14 @@ fn Snapshot.add_versions_to(self, edit names: Set<Text>) {
   names.extend(@versions.values())
 }
 
+fn Snapshot.rename(edit self, from: Str, to: Str) {
+  claim @is_renamed(old self, from, to)
+
+  for _, edit name in @versions {
+    if name == from { name = to }
+  }
+}
+
 pub type History {
   pub readonly snapshots: Map<Int, Snapshot> = Map(),
   pub readonly next_number: Size = 1,
@@ -41,12 +49,9 @@ pub fn History.keep(edit self, name: Str) { _ = @disposable.swap_remove(name) }
 
 // The snapshots go on holding a version under its new name, and it's as disposable as it was.
 pub fn History.rename(edit self, from: Str, to: Str) {
-  for _, edit snapshot in @snapshots {
-    for _, edit name in snapshot.versions {
-      if name == from { name = to }
-    }
-  }
+  claim renames_just(from, to, old self, self)
 
+  for _, edit snapshot in @snapshots { snapshot.rename(from, to) }
   if @disposable.swap_remove(from) { @disposable.add(to) } else { @keep(to) }
 }
 
@@ -119,6 +124,29 @@ pub spec fn forgets_just(numbers: [Int], before: History, after: History) -> Boo
         identical(after.snapshots.get(number), before.snapshots.get(number))
       }
     }
+}
+
+// Whether the snapshots are as they were, and each file is as disposable, apart from this one name.
+pub spec fn renames_just(from: Str, to: Str, before: History, after: History) -> Bool {
+  after.next_number == before.next_number
+    and (every number, _ in after.snapshots { before.snapshots.has(number) })
+    and (every number, was in before.snapshots {
+      after.snapshots.get(number) is some(now) and now.is_renamed(was, from, to)
+    })
+    and after.disposable.has(to) == before.disposable.has(from)
+    and every name: Text {
+      name == to or after.disposable.has(name) == (name != from and before.disposable.has(name))
+    }
+}
+
+spec fn Snapshot.is_renamed(self, was: Snapshot, from: Str, to: Str) -> Bool {
+  @time == was.time and @note == was.note and every path: Text {
+    if was.versions.get(path) == from {
+      @versions.get(path) == to
+    } else {
+      @versions.get(path) == was.versions.get(path)
+    }
+  }
 }
 
 // Whether there's one more snapshot, with the next number, and the others are as they were.

@@ -63,7 +63,7 @@ claim before file_changes.save_by_writer(path, is_durable, _) {
 }
 
 // An entry only gets its base and its extent from `append_file`, whose callers prove that those
-// bytes rebuild the file.
+// bytes rebuild the file. `Catalog.rename` proves that it keeps both, whatever their names.
 claim never uses Catalog.put except [store.append_file, Catalog.mark, Catalog.settle]
 
 // Console can't report a failed write, so the commands use `print`.
@@ -258,6 +258,21 @@ fn remove(folder: Path, names: [Text]) {
 }
 
 fn rename(folder: Path, from: Str, to: Str, may_replace: Bool) {
+  claim if succeeds { store.commit returned _ and pack.write never failed }
+  claim before store.commit(_, saved) {
+    last store.load returned loaded
+      and saved.catalog.limits == loaded.catalog.limits
+      and saved.catalog.has_moved(from, to, loaded.catalog)
+      and history.renames_just(from, to, loaded.catalog.history, saved.catalog.history)
+  }
+
+  // No snapshot loses its bytes, and no other file is deleted unless that was asked for.
+  claim before store.commit(_, saved) {
+    last store.load returned loaded
+      and saved.catalog.keeps_snapshots(loaded.catalog)
+      and (may_replace or from == to or not loaded.catalog.files.has(to))
+  }
+
   store.change(folder, (edit opened) => changes.rename(edit opened, from, to, may_replace))
 }
 
