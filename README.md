@@ -13,6 +13,7 @@ Build it with `stet build -o tmp/bottles`, and put that on your PATH. Here `shel
     bottles shelf repack                                  # takes init's options, to change the limits
     bottles shelf report
     bottles shelf get sloped.obj -o copy.obj              # without -o, to standard output
+    bottles shelf rename sloped.obj final.obj             # --replace deletes any other final.obj
     bottles shelf remove round.obj
     bottles shelf verify
 
@@ -33,6 +34,9 @@ The report draws the trees:
 the files into one new sealed pack, so run it after many changes: it can save several times the space.
 It searches for small trees, and may not find the smallest. The exit code is 1 for a refusal, damage
 or a failed read or write, 2 for a wrong command line, and 141 if the output's reader has left.
+
+`rename` keeps a file's bytes and its favorite mark, and frees its old name. It refuses a name that
+another file has, unless you give `--replace`, which deletes that file and its mark in the same change.
 
 To keep a store private, restrict its folder. Restricting its files doesn't outlast a repack, since
 each new pack gets the usual permissions.
@@ -64,6 +68,10 @@ bytes. A version is a stored file like any other, but `remove` refuses it while 
 `forget` deletes the versions that only those snapshots held, except favorites and any that you've also
 given to `add`. Empty folders, permissions and times aren't kept, and a link, pipe or device refuses the
 save. The store may be below the folder, and is left out.
+
+`rename --replace` won't delete a version that a snapshot holds either. You can rename the version
+itself, and its snapshots go on holding it at the same path. It's still a version, so **to keep it after
+you forget them, make it a favorite**.
 
 If `verify` finds a snapshot damaged, save a folder that has those files, or add each again, as in
 `add round.obj --as round.obj@1`. Or forget all the damaged snapshots together, and remove the damaged
@@ -98,6 +106,8 @@ The proofs know a file by its size and its SHA-256, and trust Stet's library to 
 - The catalog that a command saves holds the same designs as the one that it loaded, except that:
   - `add` also has what it read from each named file. That it adds no others is only tested.
   - `remove` lacks just the named files.
+  - `rename` has the old name's design, with its mark, under the new name instead. It only takes the
+    place of another file with `--replace`.
   - `favorite` and `unfavorite` change just the named files' marks.
   - `save` also has its new versions. That it adds no others is only tested.
   - `forget` may lack some files, but each was made by a save, has never been named by `add`, isn't a
@@ -106,6 +116,8 @@ The proofs know a file by its size and its SHA-256, and trust Stet's library to 
 - It has the same snapshots too, except that `forget` lacks just the named ones, and `save` has one more,
   under a number that's never been used. That one has just the paths that were listed, each with a
   version of the bytes that were read there. Listing the folder is only tested.
+- After `rename`, each path in each snapshot has the design that it had, under its new name if it was
+  renamed. Renaming a file doesn't change whether `forget` may take it.
 - `checkout` only writes its snapshot's paths, each with its version's bytes, and the folder only takes
   its name once all have been written. Writing a file and keeping it inside the folder are only tested.
 - A change only succeeds if none of its packs failed to be written, and its catalog has been
@@ -135,8 +147,8 @@ The proofs know a file by its size and its SHA-256, and trust Stet's library to 
   out the file, and that no valid command is refused. Random histories are compared with a plain
   model, a store from the first release is read, and test/collection.py runs 200 bottle meshes.
 - That a command happens whole or not at all through a kill, a power cut or a failing disk, and that
-  two commands at once act as if they took turns. A stalled pipe into `add` or out of `get` holds up
-  no other command.
+  two commands at once act as if they took turns. A refused rename changes nothing. A stalled pipe into
+  `add` or out of `get` holds up no other command.
 - That a backup from any moment of a change, copied over the store, costs no later change's pack, and
   that a killed change leaves nothing to clear by hand.
 - That a save shares and mends versions, tries a changed file's latest version as its base, and is
