@@ -94,48 +94,62 @@ none. Put the latest catalog back, or move those packs away. That protection has
   It then gives out the numbers of the snapshots that came after the backup again.
 
 ## What's proved
-The proofs know a file by its size and its SHA-256, and trust Stet's library to do what it says.
+The *catalog* is the store's list of its files and snapshots. The *packs* hold the files' bytes, and each
+ends with a checksum, its *seal*. The proofs know a file by its size and its SHA-256, and trust Stet's
+library to do what it says. They leave two gaps:
+- To "keep" a file means that the catalog still lists it, with its size, checksum and favorite mark.
+  That its bytes then come back from the disk is only tested, and checked each time that you get it.
+- They speak of the catalog that a command loaded, and of what it found when it looked. So **don't move,
+  replace or copy over the store's folder while a command runs**. That can lose files (see REVIEWS.md).
+
+**Differences**
 - Applying a difference to its base gives back exactly the file that it was made from.
 - If a file is its base with one stretch inserted, deleted or replaced, its difference takes at most
   the new bytes plus 100. Finding that base among the stored files is only tested (see NOTES.md).
-- The bytes that any command appends to a pack for a file are that file, or a difference that rebuilds
-  it from the base that its entry names. The entry points to where they were appended.
-- In any catalog, every file leads through its bases to a whole copy within its limit, and every
-  difference is smaller than its file. Every command keeps these rules, so `remove` strands nothing.
-  Every version that a snapshot holds is there too.
-- The catalog that a command saves holds the same designs as the one that it loaded, except that:
-  - `add` also has what it read from each named file. That it adds no others is only tested.
-  - `remove` lacks just the named files.
-  - `rename` has the old name's design, with its mark, under the new name instead. It only takes the
-    place of another file with `--replace`.
-  - `favorite` and `unfavorite` change just the named files' marks.
-  - `save` also has its new versions. That it adds no others is only tested.
-  - `forget` may lack some files, but each was made by a save, has never been named by `add`, isn't a
-    favorite and is in no remaining snapshot. That it deletes all of those is only tested.
-  - `repack` has the limits that were asked for. The other commands keep the limits.
-- It has the same snapshots too, except that `forget` lacks just the named ones, and `save` has one more,
-  under a number that's never been used. That one has just the paths that were listed, each with a
-  version of the bytes that were read there. Listing the folder is only tested.
-- After `rename`, each path in each snapshot has the design that it had, under its new name if it was
-  renamed. Renaming a file doesn't change whether `forget` may take it.
-- `checkout` only writes its snapshot's paths, each with its version's bytes, and the folder only takes
-  its name once all have been written. Writing a file and keeping it inside the folder are only tested.
-- A change only succeeds if none of its packs failed to be written, and its catalog has been
-  synced and renamed into place. Those bytes read back as the same catalog.
-- A pack is only written after its name was found to be free.
-- A pack is only deleted after a catalog that doesn't use it has been saved, or as a leftover that the
-  loaded catalog doesn't use. If it's newer than that catalog, every such pack must have been found to
-  end with the seal that a change's draft gives for it, and to have no staged twin. `verify` asks the
-  same of them. Writing and reading a draft's seals is only tested. If it's older, `verify`'s check has
-  to pass first. `verify` only succeeds if that check passes.
-- That check only passes if the seal of every pack in use was checked, and passed. That checking a seal
-  finds damage, and that every file is rebuilt, is only tested.
-- A saved catalog has a seal for each new pack. No pack is deleted until each one with a recorded seal
-  was found to end with it, or to be broken or missing. Reading the seals is only tested.
-- `init` only saves a catalog in a folder that it found empty, apart from unfinished saves.
-- `get` only touches its output once the named file has been rebuilt and checked.
-- No index, sum or check in this program's own code can stop it in a panic, short of 64 PiB of files
-  or 2^56 packs or saves. It can still run out of memory.
+- What a command writes to a pack for a file is that file, or a difference that rebuilds it. The catalog
+  records the right base, and where those bytes were written.
+- Every file leads through its bases to a whole copy, within the steps that it's allowed. So deleting
+  a file never strands another.
+- Every stored difference is smaller than its file.
+
+**Files.** Every command keeps every file and both limits on steps, and adds no file, except that:
+- `add` stores what it read from each file that you named, and `save` stores its new versions. That
+  they add nothing else is only tested.
+- `remove` deletes just the files that you named.
+- `rename` moves a file and its mark to the new name. It only deletes another file with `--replace`.
+- `favorite` and `unfavorite` change just the marks of the files that you named.
+- `forget` only deletes a file that a save made, that you've never given to `add`, that isn't a favorite
+  and that no remaining snapshot holds. That it deletes all of those is only tested. Renaming such a file
+  doesn't protect it, even if it replaces a favorite or a file that you added.
+- `repack` sets the limits that you asked for.
+
+**Snapshots**
+- Every snapshot keeps the same contents at the same paths until you forget it, even if you rename its
+  versions. `forget` deletes just the snapshots that you named.
+- `save` adds one snapshot, under a number that this catalog has never used. It has just the files that
+  were found in the folder, with the bytes that were read. Finding them all is only tested.
+- `checkout` writes just the snapshot's paths, each with its saved bytes, and only gives the folder its
+  name once all are written. Writing each file, and keeping it inside the folder, are only tested.
+
+**The disk**
+- A change only succeeds if no pack failed to be written, and the new catalog was synced and put in
+  place. That catalog reads back as it was saved, and records the seal of each new pack.
+- A new pack is only written after its name was found to be free.
+- A change only deletes a pack in these three cases:
+  - It has just saved a catalog that doesn't use the pack.
+  - The pack is older than the catalog and unused, and the store has passed `verify`'s check.
+  - The pack is newer than the catalog, and every newer pack has the seal that an unfinished change
+    noted for it. Keeping those notes, and clearing that change's temporary files, are only tested.
+- A change deletes no pack if it finds a sound one whose seal isn't the one that the catalog records,
+  as with another store's catalog. Reading the seals is only tested.
+- `verify` only succeeds if every pack in use has passed the check of its seal, and any unused newer pack
+  was found to be an unfinished change's. That this check finds damage, and that `verify` rebuilds every
+  file, are only tested.
+- `init` only makes a store in a folder that it found empty, apart from a killed run's temporary files.
+- `get` only touches its output once the file has been rebuilt and checked.
+
+**Crashes.** No index, sum or check in this program's own code can crash it, short of 64 PiB of files or
+2^56 packs or saves. It can still run out of memory.
 
 ## What's checked as it runs
 - Each catalog that's read is checked against its seal, and the rules on bases, steps, sizes and
@@ -155,6 +169,9 @@ The proofs know a file by its size and its SHA-256, and trust Stet's library to 
   refused when it should be, and what `save`, `log`, `list` and `verify` print. Random days of work are
   compared with a plain model, and `verify`'s advice is followed after a pack is lost.
 - That a pack's number leads to the right file, when it's written, read or deleted.
+- That `get -o` never writes inside the store, where it could replace a pack or the catalog.
+- That each command is handed the names and options that you typed, such as `--replace` and `init`'s
+  limits, and that `add` stores a file under the right name.
 - That sampling finds the relatives, that differences and trees are small, that repacking under the
   same limits never stores the files in more bytes, and that the report's figures are right.
 
