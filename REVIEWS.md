@@ -87,3 +87,99 @@ README.md or NOTES.md names each of these gaps. I tried them, and each could hur
    - A later `rename` or `favorite` that wrote no pack is undone.
 4. **One changed byte in the catalog loses every file,** unless there's a backup, since it has no spare.
 5. **The first save of many files is slow.** 16,000 files of about 1 KB took 187 s, and 1 s after that.
+
+## 2027-01-08, of 667c254
+I looked where the review above didn't, and found three more bugs. The code hasn't changed since then.
+
+**What I tried,** all on the built program. Apart from what's below, it gave the right answers.
+- Files rewritten in place, cut or grown while `save` and `add` read them, and a pipe that's quiet for 75 s.
+- A disk error, and then Ctrl-C, at each file call of `save`, `forget`, `repack`, `rename`, `checkout` and
+  `get -o`: about 3,400 runs. Each left the old state or the new, and the next change worked.
+- Several families of designs in one store, months of daily saves, and step limits from 0 to 2^56 - 1.
+- Racing checkouts, links and leftovers at a checkout's target, a group's shared folder, 32 open files
+  at most, names of 255 bytes, `.git` folders, and odd spellings of paths and snapshot numbers.
+- A backup made of hard links, swapped packs, and stray files in the store. A pack or a catalog that's a
+  link out of the store is refused, and so is a store named as `shelf/.`, with a baffling message.
+
+### Bug 4: a file that grows while it's read is stored as a mix of old and new, with no warning
+Here triangles are added to a binary STL file during a save:
+
+    import os, struct, subprocess, time
+    n = 8_000_000; os.mkdir("w"); f = open("w/a.stl", "wb", buffering=0)
+    f.write(bytes(80) + struct.pack("<I", n) + os.urandom(50 * n))
+    save = subprocess.Popen("bottles shelf init; bottles shelf save w", shell=True)
+    time.sleep(0.1)
+    f.seek(80); f.write(struct.pack("<I", n + 1000))   # first the count,
+    f.seek(0, 2); f.write(os.urandom(50 * 1000))       # and then the new triangles
+    save.wait()
+
+**Right:** `checkout 1 out` gives bytes that the file had at some moment, or the save is refused. NOTES.md
+says that "a file that's edited meanwhile is saved as it was at its turn". An edit that keeps the file's
+size does come out right.
+
+**Seen,** five times of five: the save succeeds, and `verify` passes. But `out/a.stl` has the old count,
+8,000,000, and all 8,001,000 triangles. The file never held those bytes. `add` mixes them in the same way.
+The edit has to come while that file is being read, so large files are most at risk.
+
+### Bug 5: removing one file makes the store twelve times as large
+These are six designs with the same list of faces, and 100 variants of each that differ by a vertex:
+
+    import os, random
+    r = random.Random(1); os.mkdir("w")
+    vertex = lambda: f"v {r.random():.6f} {r.random():.6f} {r.random():.6f}\n"
+    faces = [f"f {i} {i + 1} {i + 2}\n" for i in range(1, 19999)]
+    for design in "abcdef":
+        mesh = [vertex() for _ in range(20000)] + faces
+        for n in range(100):
+            variant = mesh[:]
+            if n: variant[r.randrange(20000)] = vertex()
+            open(f"w/{design}{n:02}.obj", "w").write("".join(variant))
+
+    bottles shelf init; bottles shelf add w/*; bottles shelf repack; bottles shelf remove c00.obj
+
+**Right:** the store grows by about one file, as it does when `a00.obj` or `d42.obj` is removed in its
+place (from 5.2 MB to 5.8 MB). The 99 variants that are left differ from one another by two lines. No
+written rule bounds this, but nobody would expect a deletion from a freshly packed store to cost so much.
+
+**Seen:** it grows from 5.2 MB to 62.6 MB, with no message. `report` shows each of the 99 stored in about
+580,000 bytes, against another design. `rename a50.obj c00.obj --replace` does the same. The bytes are
+right, and another repack wins the space back.
+
+### Bug 6: repacking 80 days of small files takes minutes
+Here 400 parts of 4 KB each change a little every day, which makes 130 MB of versions:
+
+    import os, random
+    r = random.Random(1); os.mkdir("w"); os.system("bottles shelf init")
+    vertex = lambda: f"v {r.random():.6f} {r.random():.6f} {r.random():.6f}\n"
+    parts = [[vertex() for _ in range(140)] for _ in range(400)]
+    for day in range(80):
+        for i, part in enumerate(parts):
+            part[r.randrange(140)] = vertex(); open(f"w/{i}.obj", "w").write("".join(part))
+        os.system("bottles shelf save w")
+
+**Right:** `repack` takes seconds. README.md gives 30 s for 6 GB, and only warns that `add` and `save` slow
+down with many files. Here a save takes 1.5 s on average.
+
+**Seen:** twice the days take four to six times as long, mostly on one core. A second repack straight
+afterward is nearly as slow, and even `get` has to wait for it.
+
+| Days | Versions | `verify` | `repack` |
+|-|-|-|-|
+| 10 | 4,000 | 0.1 s | 2.6 s |
+| 20 | 8,000 | 0.2 s | 9.8 s |
+| 40 | 16,000 | 0.6 s | 37 s |
+| 80 | 32,000 | 1.2 s | 231 s |
+
+### For the owner to decide
+README.md or NOTES.md allows each of these. I tried them, and each could hurt.
+1. **Until a repack, a design's variants may hardly be shared.** Bug 5's `add` takes 113 MB, where 5.2 MB
+   would do. Unrelated designs are stacked on one another, and one that lands on the last allowed step
+   can't be a base for its own variants. Likewise, 30 daily saves of 12 meshes, with one line changed in
+   each, took 52 MB and not 8.4 MB. After a repack, forgetting them oldest first took that up to 24 MB.
+2. **Readers can keep a change out for as long as they overlap.** With four loops of `get` running for
+   30 s, an `add` of 44 KB waited until they ended.
+3. **A file that's being exported is saved as far as it has got.** One that had just been cut to nothing,
+   to be written again, was saved as an empty file, with no warning.
+4. **Exit code 1 doesn't always mean that nothing changed.** If the disk fails at the last sync, `rename`,
+   `save` and `forget` have taken effect, but say only `"shelf/catalog.draft-5": the system reported an
+   error`.
