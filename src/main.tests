@@ -1374,3 +1374,21 @@ test "whatever fails, a version and its snapshots are renamed together" with sce
     () => check_all_or_nothing(SnapshotTrial.rename.command, reads: snapshot_reads)
   )
 }
+
+test "a renamed version outlasts its snapshots, even if it's renamed back" with scenarios {
+  (steps, name): (List<Text>, Text) = each(
+    (["rename a@2 final"], "final"),
+    (["add square --as final", "rename a@2 final --replace"], "final"),
+    (["rename a@2 final", "rename final a@2"], "a@2"),
+  )
+
+  with_three_snapshots(() => {
+    for step in steps { _ = ok(step) }
+    _ = ok("rename a@1 a@1")
+    expect_refusal("store remove {name}", "\"{name}\" can't be removed, since it's in snapshot 2")
+
+    _ = ok("forget 1 2 3")
+    expect shape() == name and retrieved(name) == contents_of("capped")
+    _ = ok("remove {name}")
+  })
+}
