@@ -126,16 +126,20 @@ pub spec fn forgets_just(numbers: [Int], before: History, after: History) -> Boo
     }
 }
 
-// Whether the snapshots are as they were, and each file is as disposable, apart from this one name.
+// Whether the snapshots are as they were, apart from this one name. A file that has moved is no
+// longer disposable, and nor is whatever takes its old name. The others are as they were.
 pub spec fn renames_just(from: Str, to: Str, before: History, after: History) -> Bool {
   after.next_number == before.next_number
     and (every number, _ in after.snapshots { before.snapshots.has(number) })
     and (every number, was in before.snapshots {
       after.snapshots.get(number) is some(now) and now.is_renamed(was, from, to)
     })
-    and after.disposable.has(to) == before.disposable.has(from)
     and every name: Text {
-      name == to or after.disposable.has(name) == (name != from and before.disposable.has(name))
+      if from != to and (name == from or name == to) {
+        not after.disposable.has(name)
+      } else {
+        after.disposable.has(name) == before.disposable.has(name)
+      }
     }
 }
 

@@ -78,7 +78,7 @@ fn Model.rename(edit self, from: Str, to: Str, may_replace: Bool) -> Bool {
   if from == to { return @files.has(from) }
   if @files.has(to) and (not may_replace or @holds(to)) { return false }
   file = @files.swap_remove(from) else return false
-  @files[to] = file
+  @files[to] = ModelFile { ..file, is_added: true }
   for _, edit versions in @snapshots {
     for edit version in versions {
       if version.name == from { version.name = to }
