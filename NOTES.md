@@ -1,13 +1,5 @@
 # Notes
 
-## Open questions
-- **Should `rename --replace` delete a version that a snapshot holds?** The ticket says that the other
-  file is deleted, but rule 9 needs it. So that rename is refused, as `remove` would be, even if the bytes
-  are the same. Rename that version out of the way first, or forget its snapshots.
-- **Should a renamed version outlast its snapshots?** Here it doesn't, since only its name changes. So
-  after `rename round.obj@2 final.obj`, forgetting its last snapshot deletes `final.obj`, unless it's a
-  favorite or has been given to `add`.
-
 ## Rules that must always hold
 1. Every file comes back byte for byte. If the disk has damaged it, I'm told, and get no wrong bytes.
 2. No file takes more steps to get back than I allow, and a favorite no more than favorites may.
@@ -23,7 +15,7 @@
 9. Until I forget a snapshot, it checks out with exactly the paths and bytes that I saved, whatever I
    save, add, rename, remove, forget or repack meanwhile.
 10. Forgetting deletes only versions that no remaining snapshot holds, and never a favorite or a file
-    that I added.
+    that I added or renamed.
 11. After a rename, the new name gives exactly the bytes that the old one gave before it.
 12. A rename happens whole or not at all, and one that's refused changes nothing.
 
@@ -48,6 +40,8 @@
   one. Renaming a stored file to its own name succeeds, and leaves it as it is.
 - `rename` refuses a name that another file has, even with the same bytes. `--replace` deletes that file
   and its mark as `remove` would, so it's refused if a damaged file is based on it.
+- `rename --replace` is refused if a snapshot holds the other file, even if the bytes are the same, since
+  rule 9 needs it. Rename that version out of the way first, or forget its snapshots.
 - A damaged file can be renamed, even with `--replace`, and stays damaged.
 - `init` needs a new or empty folder.
 - `get -o` replaces the file that it names, but never writes inside the store's folder.
@@ -85,7 +79,8 @@
 - `remove` refuses a version that a snapshot holds, and names those snapshots.
 - A renamed version stays in its snapshots at the same paths. `list` shows its new name, and saves share it.
 - A version counts as a file that I added once `add` has been given its name and its bytes, even if that
-  only mended it. So it outlasts its snapshots, as a favorite does, until it's removed.
+  only mended it, or once it has been given another name, even if it's renamed back. So it outlasts its
+  snapshots until it's removed. One that an earlier release renamed counts once it's renamed again.
 - `forget` is refused if a damaged file that a remaining snapshot holds is based on a version that would
   go: mend it, or forget those snapshots together. If no snapshot holds the damaged file, its base stays
   as an ordinary file, with a warning.

@@ -65,13 +65,13 @@ A snapshot is every file below a folder, hidden ones too. Here is a day's work o
 
 A new or changed file becomes the version `PATH@N`, unless a snapshot already holds that path with those
 bytes. A version is a stored file like any other, but `remove` refuses it while a snapshot holds it.
-`forget` deletes the versions that only those snapshots held, except favorites and any that you've also
-given to `add`. Empty folders, permissions and times aren't kept, and a link, pipe or device refuses the
-save. The store may be below the folder, and is left out.
+`forget` deletes the versions that only those snapshots held, except favorites and any that you've
+renamed or also given to `add`. Empty folders, permissions and times aren't kept, and a link, pipe or
+device refuses the save. The store may be below the folder, and is left out.
 
 `rename --replace` won't delete a version that a snapshot holds either. You can rename the version
-itself, and its snapshots go on holding it at the same path. It's still a version, so **to keep it after
-you forget them, make it a favorite**.
+itself, and its snapshots go on holding it at the same path. It then counts as a file that you added, even
+if you rename it back, so it outlasts them until you remove it.
 
 If `verify` finds a snapshot damaged, save a folder that has those files, or add each again, as in
 `add round.obj --as round.obj@1`. Or forget all the damaged snapshots together, and remove the damaged
@@ -118,9 +118,9 @@ library to do what it says. They leave two gaps:
 - `remove` deletes just the files that you named.
 - `rename` moves a file and its mark to the new name. It only deletes another file with `--replace`.
 - `favorite` and `unfavorite` change just the marks of the files that you named.
-- `forget` only deletes a file that a save made, that you've never given to `add`, that isn't a favorite
-  and that no remaining snapshot holds. That it deletes all of those is only tested. Renaming such a file
-  doesn't protect it, even if it replaces a favorite or a file that you added.
+- `forget` only deletes a file that a save made, that you've never given to `add` or renamed with this
+  release, that isn't a favorite and that no remaining snapshot holds. That it deletes all of those is
+  only tested.
 - `repack` sets the limits that you asked for.
 
 **Snapshots**

@@ -25,7 +25,8 @@ pub type History {
   pub readonly snapshots: Map<Int, Snapshot> = Map(),
   pub readonly next_number: Size = 1,
 
-  // The files that a save made and `add` hasn't named, which may go with their last snapshot.
+  // The files that a save made, and that haven't been added or renamed since. These may go with
+  // their last snapshot.
   pub readonly disposable: Set<Text> = Set(),
 }
   // No number is given to a second snapshot.
@@ -47,12 +48,14 @@ pub fn History.record(edit self, take snapshot: Snapshot, made: Set<Text>) {
 // Lets a version outlast its snapshots.
 pub fn History.keep(edit self, name: Str) { _ = @disposable.swap_remove(name) }
 
-// The snapshots go on holding a version under its new name, and it's as disposable as it was.
+// The snapshots go on holding a version under its new name, and from now on it outlasts them.
 pub fn History.rename(edit self, from: Str, to: Str) {
+  proved require from != to
   claim renames_just(from, to, old self, self)
 
   for _, edit snapshot in @snapshots { snapshot.rename(from, to) }
-  if @disposable.swap_remove(from) { @disposable.add(to) } else { @keep(to) }
+  @keep(from)
+  @keep(to)
 }
 
 // Returns the disposable files that no snapshot holds any more.

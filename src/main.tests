@@ -1255,12 +1255,13 @@ test "a renamed version stays in its snapshots, and is still shared" with scenar
   })
 }
 
-test "a rename doesn't change which files outlast their snapshots" with scenarios {
+test "every renamed file outlasts the snapshots, even under a name that a version had"
+    with scenarios {
   with_three_snapshots(() => {
     for step in ["favorite a@1", "add capped --as a@2", "add round"] { _ = ok(step) }
     for names in ["a@1 liked", "a@2 added", "a@3 draft", "round a@3"] { _ = ok("rename {names}") }
     _ = ok("forget 1 2 3")
-    expect shape() == "a@3<liked added<liked liked"
+    expect shape() == "a@3<liked added<liked draft<added liked"
   })
 }
 
