@@ -1,0 +1,60 @@
+#!/usr/bin/env python3
+"""Runs the built program while another one changes what it's working on."""
+import contextlib
+import os
+import random
+import struct
+import subprocess
+from pathlib import Path
+
+PROGRAM = os.environ["PROGRAM"]
+
+
+def bottles(*args):
+    return subprocess.run([PROGRAM, *args], check=True, stdout=subprocess.PIPE).stdout
+
+
+def files_in(folder):
+    return {path.name: path.read_bytes() for path in Path(folder).iterdir()}
+
+
+def wait_until_read(command, size):
+    """Waits until a command has read this many bytes, or has ended."""
+    while command.poll() is None:
+        with contextlib.suppress(PermissionError):  # It has just ended.
+            if int(Path(f"/proc/{command.pid}/io").read_text().split()[1]) >= size:
+                return
+
+
+def stl(triangles):
+    return bytes(80) + struct.pack("<I", len(triangles) // 50) + triangles
+
+
+def growing_model():
+    """An STL file's count is raised once it has been read, and then its triangles are appended."""
+    triangles, more = random.Random(1).randbytes(200_000_000), bytes(50_000)
+    before, after = stl(triangles), stl(triangles + more)
+    os.mkdir("work")
+    for store, args, name in [
+        ("saved", ["save", "work"], "a.stl@1"),
+        ("added", ["add", "work/a.stl"], "a.stl"),
+    ]:
+        bottles(store, "init")
+        empty = files_in(store)
+        Path("work/a.stl").write_bytes(before)
+        with subprocess.Popen([PROGRAM, store, *args], stderr=subprocess.PIPE) as command:
+            with open("work/a.stl", "r+b", buffering=0) as model:
+                wait_until_read(command, 1_000_000)
+                model.write(after[:84])
+                model.seek(0, os.SEEK_END)
+                model.write(more)
+            error = command.stderr.read()
+
+        if command.returncode == 0:
+            assert bottles(store, "get", name) in (before, after[: len(before)], after), args
+        else:
+            assert command.returncode == 1 and b"work/a.stl" in error, error
+            assert files_in(store) == empty
+
+
+growing_model()
