@@ -18,6 +18,7 @@
     that I added or renamed.
 11. After a rename, the new name gives exactly the bytes that the old one gave before it.
 12. A rename happens whole or not at all, and one that's refused changes nothing.
+13. A stored file's bytes are ones that it really had, within the limit that README.md gives.
 
 ## Other rules
 - A step is one difference applied, so a whole copy takes 0. Each store has its own limits: 4 steps
@@ -74,7 +75,8 @@
 - A save is refused for a link, pipe, socket or device below its folder, anything unreadable, a path
   that isn't UTF-8 (even an empty folder's), or a folder that is the store or inside it. So is one
   whose new version's name is taken, even by the same bytes. The folder itself may be a link.
-- `save` reads one file at a time, so a file that's edited meanwhile is saved as it was at its turn.
+- `save` reads one file at a time, so a file that's edited before or after its turn is saved as it was
+  at its turn, even if it was only half exported.
 - A note can't have a tab or any of Unicode's line breaks. A path can, and `list` prints it as it is.
 - `remove` refuses a version that a snapshot holds, and names those snapshots.
 - A renamed version stays in its snapshots at the same paths. `list` shows its new name, and saves share it.

@@ -35,6 +35,12 @@ the files into one new sealed pack, so run it after many changes: it can save se
 It searches for small trees, and may not find the smallest. The exit code is 1 for a refusal, damage
 or a failed read or write, 2 for a wrong command line, and 141 if the output's reader has left.
 
+`add` and `save` are refused, name the file and change nothing if **a file's size or modification time
+changes while it's read**. Run them again once it's finished. That misses an edit that changes neither,
+and may then store a mix of old and new bytes: one within a tick of the disk's clock after the last
+(a few milliseconds, or 2 s on FAT), one that puts the time back, a write through a memory mapping, or a
+single long write that was already under way. A pipe is read to its end.
+
 `rename` keeps a file's bytes and its favorite mark, and frees its old name. It refuses a name that
 another file has, unless you give `--replace`, which deletes that file and its mark in the same change.
 
@@ -163,6 +169,7 @@ library to do what it says. They leave two gaps:
 - That a command happens whole or not at all through a kill, a power cut or a failing disk, and that
   two commands at once act as if they took turns. A refused rename changes nothing. A stalled pipe into
   `add` or out of `get` holds up no other command.
+- That a file that's edited during `add` or `save` is refused, or stored as bytes that it had.
 - That a backup from any moment of a change, copied over the store, costs no later change's pack, and
   that a killed change leaves nothing to clear by hand.
 - That a save shares and mends versions, tries a changed file's latest version as its base, and is

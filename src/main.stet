@@ -17,6 +17,7 @@ import ./repack
 import ./report { listing, log, report }
 import ./snapshots
 import ./store
+import ./working
 
 // Nothing can write or delete a file by going around these, and the claims on them.
 claim never uses files except [
@@ -167,7 +168,7 @@ fn add(folder: Path, options: Add) {
       at < options.files.size and was_read(options.files[at], contents)
     }
 
-    if io.stat(file.path())?.kind != :file { piped[index] = io.read(file.path()) }
+    if io.stat(file.path())?.kind != :file { piped[index] = working.read(file.path()) }
   }
 
   store.change(folder, (edit opened) => add_files(edit opened, options, piped))
@@ -199,18 +200,18 @@ fn add_files(edit opened: store.Store, options: Add, piped: Map<Size, List<u8>>)
   for index, file in options.files {
     match piped.get(index) {
       some(contents) => changes.add(edit opened, options.name_for(file), contents)
-      none => changes.add(edit opened, options.name_for(file), io.read(file.path()))
+      none => changes.add(edit opened, options.name_for(file), working.read(file.path()))
     }
   }
 }
 
 spec fn was_read(file: cli.File, contents: [u8]) -> Bool {
-  any io.read(path, _) returned found { path == file.path() and found == contents }
+  any working.read(path) returned found { path == file.path() and found == contents }
 }
 
 // Whether the catalog has what was read from this file, under this name.
 spec fn is_stored(file: cli.File, name: Str, catalog: Catalog) -> Bool {
-  any io.read(path, _) returned contents {
+  any working.read(path) returned contents {
     path == file.path() and catalog.design_of(name)?.digest == sha256.sha256(contents)
   }
 }

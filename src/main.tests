@@ -4,6 +4,7 @@ import server/scenarios {
   CommandResult, check_all_or_nothing, check_concurrent, main_host, read_file_bytes, run_command,
   write_file,
 }
+import sim
 import ./history { Snapshot }
 import ./samples { bottle, noise, voxel_bottle }
 
@@ -1391,5 +1392,65 @@ test "a renamed version outlasts its snapshots, even if it's renamed back" with 
     _ = ok("forget 1 2 3")
     expect shape() == name and retrieved(name) == contents_of("capped")
     _ = ok("remove {name}")
+  })
+}
+
+// Runs a command, and calls `meddle` just before its nth file operation. Returns none if the
+// command has fewer.
+fn run_with_meddler(command: Str, operation: Int, meddle: concurrent fn()) -> CommandResult? {
+  (outcome, meddled) =
+    sim.pause_at_file_operation(operation, 1m, () => run_command(command), _ => meddle())
+  if meddled is none { none } else { outcome }
+}
+
+// What another program does to the file work/a.
+type Meddling = append | recount_and_append | overwrite | cut | export_again | replace
+
+// Returns all that the file has held, from before the first write to after the last.
+fn Meddling.states(self) -> List<List<u8>> {
+  // These take more than one read.
+  (model, other, more) = (noise(1, 300_000), noise(2, 300_000), noise(3, 100))
+  recounted = concat(["1234", model[4..]])
+  match self {
+    :append => [model, model + more]
+    :recount_and_append => [model, recounted, recounted + more]
+    :overwrite => [model, other]
+    :cut => [model, model[..100_000]]
+    :export_again => [model, [], other + more]
+    :replace => [model, other + more]
+  }
+}
+
+fn Meddling.run(self) {
+  main_host().run_function(
+    () => for state in @states()[1..] {
+      if self is :replace {
+        io.save("work/a", state)
+      } else {
+        file = io.open_to_write("work/a")
+        file.write_at(0, state)
+        file.resize(state.size)
+      }
+    }
+  )
+}
+
+test "whenever a file is edited, it's stored as bytes that it had, or nothing changes"
+    with scenarios {
+  set_time_limit(300s)
+  (command, name) = each(("save work", "a@1"), ("add work/a", "a"))
+  (meddling, operation) = (each(Meddling.all), each(1..=200))
+  with_store(() => {
+    write_file("work/a", meddling.states()[0])
+    before = files_in("store")
+    outcome = run_with_meddler("store {command}", operation, () => meddling.run()) else return
+    expect operation < 200
+
+    if outcome.exit_code == 0 {
+      expect retrieved(name) is some(stored) and meddling.states().has(stored)
+    } else {
+      expect outcome.exit_code == 1 and outcome.stderr.contains(`"work/a"`)
+      expect files_in("store") == before
+    }
   })
 }

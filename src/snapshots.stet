@@ -34,7 +34,7 @@ pub fn save(edit store: Store, folder: Path, note: Str) {
     invariant every other: Text { versions.has(other) == paths[..done].has(other) }
     invariant every other, name in versions { was_read(other, name, store.catalog) }
 
-    (name, is_new) = save_file(edit store, path, top.read(path), latest.get(path))
+    (name, is_new) = save_file(edit store, path, working.read_below(top, path), latest.get(path))
     versions[path] = name
     if is_new { made.add(name) }
   }
@@ -86,7 +86,7 @@ pub spec fn has_what_was_read(catalog: Catalog, number: Int) -> Bool {
 }
 
 spec fn was_read(path: Str, name: Str, catalog: Catalog) -> Bool {
-  any io.Folder.read(_, from, _) returned contents {
+  any working.read_below(_, from) returned contents {
     from == path and catalog.design_of(name)?.digest == sha256.sha256(contents)
   }
 }

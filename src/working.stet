@@ -1,4 +1,4 @@
-// Finds the files in a working folder.
+// Finds the files in a working folder, and reads those that are to be stored.
 import io
 import system
 import ./problem { Problem }
@@ -26,4 +26,15 @@ pub fn list_files(top: io.Folder, store_folder: Path) -> List<Text> {
   }
 
   paths
+}
+
+pub fn read(path: Path) -> List<u8> { read_unedited(io.open(path)) }
+
+pub fn read_below(top: io.Folder, path: Str) -> List<u8> { read_unedited(top.open(path)) }
+
+// Reads a pipe or a device to its end. A file is refused if its size or its time changes meanwhile.
+// `io.read` won't do, since it takes a file that has grown to have only been appended to.
+fn read_unedited(file: io.File) -> List<u8> {
+  if file.stat().kind is not :file { return file.read_all() }
+  file.fail_if_changed(() => file.read_all())
 }
