@@ -3,6 +3,7 @@
 import contextlib
 import os
 import random
+import shutil
 import struct
 import subprocess
 from pathlib import Path
@@ -57,4 +58,41 @@ def growing_model():
             assert files_in(store) == empty
 
 
+@contextlib.contextmanager
+def moving_in(store):
+    """Makes a store and a newer copy of it, and gives a function that moves the copy into place."""
+    bottles(store, "init")
+    shutil.copytree(store, "laptop")
+    Path("new.obj").write_text("new design")
+    bottles("laptop", "add", "new.obj")
+    laptop = files_in("laptop")
+
+    def move():
+        os.rename(store, f"{store}.old")
+        os.rename("laptop", store)
+
+    yield move
+    assert files_in(store) == laptop
+    bottles(f"{store}.old", "verify")
+
+
+def store_moved_during_a_save():
+    with moving_in("shelf") as move:
+        with subprocess.Popen([PROGRAM, "shelf", "save", "work"]) as save:
+            wait_until_read(save, 1_000_000)
+            move()
+    assert save.returncode == 0 and bottles("shelf.old", "list", "1") == b"a.stl@1\n"
+
+
+def store_moved_while_add_reads_a_pipe():
+    os.mkfifo("pipe")
+    with moving_in("rack") as move:
+        with subprocess.Popen([PROGRAM, "rack", "add", "pipe"]) as add, open("pipe", "wb") as pipe:
+            move()
+            pipe.write(b"a cap")
+    assert add.returncode == 0 and bottles("rack.old", "get", "pipe") == b"a cap"
+
+
 growing_model()
+store_moved_during_a_save()
+store_moved_while_add_reads_a_pipe()
