@@ -39,6 +39,29 @@ claim never uses files except [
   store.save,
 ]
 
+// A path may come to lead to another store. So apart from a command's output and `init`'s new
+// folder, nothing is locked, written or deleted except through a folder or a file that's open.
+claim never uses files except [
+  files.read,
+  io.make_folders,
+  io.save_or_print,
+  new_folder.create,
+  io.Folder.open_to_edit,
+  io.Folder.lock,
+  io.Folder.make_folders,
+  io.Folder.create_new,
+  io.Folder.open_to_write,
+  io.Folder.save,
+  io.Folder.rename,
+  io.Folder.remove,
+  io.Folder.sync,
+  io.File.add,
+  io.File.sync,
+  io.File.close,
+  file_changes.write_from,
+  file_changes.Writer.add,
+]
+
 claim never uses io.save_or_print except [get]
 claim never uses new_folder.create except [snapshots.check_out]
 claim never uses new_folder.add_file except [snapshots.check_out]

@@ -1454,3 +1454,63 @@ test "whenever a file is edited, it's stored as bytes that it had, or nothing ch
     }
   })
 }
+
+// Each of these runs on the store that `with_two_snapshots` makes, with `round` added.
+const every_command: List<Text> = [
+  "init",
+  "add capped square",
+  "get a@2",
+  "remove round",
+  "rename a@1 round --replace",
+  "favorite a@2",
+  "unfavorite a@2",
+  "repack",
+  "report",
+  "verify",
+  "save work",
+  "log",
+  "list 2",
+  "checkout 1 monday",
+  "forget 1",
+  "add square nope",
+]
+
+fn copy_store(to: Str) {
+  for name, contents in files_in("store") { write_file("{to}/{name}", contents) }
+}
+
+test "whenever another store is moved into place, a command ends in the one that it began in"
+    with scenarios {
+  set_time_limit(600s)
+
+  // Before its first operation, a command hasn't begun in either.
+  (command, operation) = (each(every_command), each(2..=200))
+  with_two_snapshots(() => {
+    _ = ok("add round")
+    for name in ["laptop", "twin"] { copy_store(name) }
+    for step in ["add sloped", "forget 2"] { expect run_command("laptop {step}").exit_code == 0 }
+
+    // These are a killed change's, which only a change to their own store may clear away.
+    for name in ["catalog.draft-1", "000001.pack.staged", ".catalog.0123456789abcdef.saving~"] {
+      for folder in ["store", "laptop"] { write_file("{folder}/{name}", "") }
+    }
+
+    laptop = files_in("laptop")
+    outcome = run_with_meddler("store {command}", operation, () => {
+      main_host().run_function(() => {
+        io.rename("store", "moved")
+        io.rename("laptop", "store")
+      })
+    }) else return
+
+    expect operation < 200
+    expect files_in("store") == laptop
+
+    delete("monday")
+    undisturbed = run_command("twin {command}")
+    expect (outcome.exit_code, outcome.stdout) == (undisturbed.exit_code, undisturbed.stdout)
+    for look in ["report", "verify"] {
+      expect run_command("moved {look}") == run_command("twin {look}")
+    }
+  })
+}
