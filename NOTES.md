@@ -19,6 +19,7 @@
 11. After a rename, the new name gives exactly the bytes that the old one gave before it.
 12. A rename happens whole or not at all, and one that's refused changes nothing.
 13. A stored file's bytes are ones that it really had, within the limit that README.md gives.
+14. A command never changes any store but the one that it began in.
 
 ## Other rules
 - A step is one difference applied, so a whole copy takes 0. Each store has its own limits: 4 steps
@@ -47,6 +48,9 @@
 - `init` needs a new or empty folder.
 - `get -o` replaces the file that it names, but never writes inside the store's folder.
 - The store's limit holds for favorites too, even if theirs is set higher.
+- A command whose store is moved finishes in that folder, wherever it now is, and gives no warning. It
+  has begun there even while it waits for a pipe or for another command.
+- A pack or a catalog that's a link is refused. The store's folder itself may be one.
 - Commands on one store wait for each other. Those that only read can run together.
 - `add` reads all of its pipes into memory before it waits for the store.
 - Earlier releases may refuse a store that this one has changed. Their stores still open.

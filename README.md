@@ -44,6 +44,9 @@ single long write that was already under way. A pipe is read to its end.
 `rename` keeps a file's bytes and its favorite mark, and frees its old name. It refuses a name that
 another file has, unless you give `--replace`, which deletes that file and its mark in the same change.
 
+A command finishes in the folder that it began in, even if you move that away and put another store in
+its place. The other store isn't touched, so look for that command's changes in the folder that you moved.
+
 To keep a store private, restrict its folder. Restricting its files doesn't outlast a repack, since
 each new pack gets the usual permissions.
 
@@ -105,8 +108,8 @@ ends with a checksum, its *seal*. The proofs know a file by its size and its SHA
 library to do what it says. They leave two gaps:
 - To "keep" a file means that the catalog still lists it, with its size, checksum and favorite mark.
   That its bytes then come back from the disk is only tested, and checked each time that you get it.
-- They speak of the catalog that a command loaded, and of what it found when it looked. So **don't move,
-  replace or copy over the store's folder while a command runs**. That can lose files (see REVIEWS.md).
+- They speak of the catalog that a command loaded, and of what it found when it looked. So **don't copy
+  files into the store's folder while a command runs**. That can lose files. Moving the folder is safe.
 
 **Differences**
 - Applying a difference to its base gives back exactly the file that it was made from.
@@ -138,6 +141,9 @@ library to do what it says. They leave two gaps:
   name once all are written. Writing each file, and keeping it inside the folder, are only tested.
 
 **The disk**
+- A command opens one folder to change, and writes and deletes only through that, apart from making
+  `init`'s folder and the output that you name for `get` or `checkout`. That this leaves alone a store
+  that's moved into place is only tested, by moving one in before each file operation of each command.
 - A change only succeeds if no pack failed to be written, and the new catalog was synced and put in
   place. That catalog reads back as it was saved, and records the seal of each new pack.
 - A new pack is only written after its name was found to be free.

@@ -1,5 +1,6 @@
 // The changes that are made a file at a time, between repacks.
 import cores
+import io
 import sha256
 import ./catalog { Catalog, Design, Digest, Entry, Extent, is_orphan }
 import ./differ { Differ, max_edit_overhead }
@@ -292,7 +293,7 @@ fn candidate_bases(
 }
 
 // Whether a whole copy starts and ends enough like these contents to be a likely relative.
-fn has_same_ends(folder: Path, whole: Extent, contents: [u8]) -> Bool {
+fn has_same_ends(folder: io.Folder, whole: Extent, contents: [u8]) -> Bool {
   size = min(whole.size, boilerplate_size)
   end_offset = Size.of(whole.offset + whole.size - size) else return false
   start = pack.read(folder, Extent { ..whole, size }) else return false

@@ -2,7 +2,6 @@
 must only panic explicitly
 
 import cli
-import file_changes
 import file_details
 import io
 import sha256
@@ -22,16 +21,17 @@ import ./working
 // Nothing can write or delete a file by going around these, and the claims on them.
 claim never uses files except [
   files.read,
-  io.lock,
+  io.Folder.lock,
   io.make_folders,
-  io.sync,
+  io.Folder.sync,
   io.save_or_print,
-  file_changes.remove_temps,
   new_folder.create,
   new_folder.add_file,
   pack.write,
   pack.Writer.append,
   pack.remove,
+  store.open,
+  store.remove_temps,
   store.begin_draft,
   store.record_seal,
   store.commit,
@@ -56,10 +56,9 @@ claim never uses files except [
   io.Folder.remove,
   io.Folder.sync,
   io.File.add,
+  io.File.write_at,
   io.File.sync,
   io.File.close,
-  file_changes.write_from,
-  file_changes.Writer.add,
 ]
 
 claim never uses io.save_or_print except [get]
@@ -67,7 +66,7 @@ claim never uses new_folder.create except [snapshots.check_out]
 claim never uses new_folder.add_file except [snapshots.check_out]
 claim never uses pack.remove except [store.change]
 claim never uses pack.withdraw except [store.change]
-claim never uses io.rename except [pack.rename, store.commit]
+claim never uses io.Folder.rename except [pack.rename, store.commit]
 
 claim never uses store.change except [
   add,
@@ -81,10 +80,12 @@ claim never uses store.change except [
 
 claim never uses store.save except [store.create, store.change]
 
-// A new pack is synced, and is never written over a sealed one.
-claim before file_changes.save_by_writer(path, is_durable, _) {
-  is_durable and last io.exists(path) returned false
-}
+// A pack is only written to a file that has just been made, so never over a sealed one.
+claim never uses io.Folder.open_to_write except [store.begin_draft, store.record_seal]
+claim never uses io.Folder.save except [store.commit, store.save]
+
+// A new pack is synced before it takes its name.
+claim before store.record_seal { last pack.Writer.finish returned _ }
 
 // An entry only gets its base and its extent from `append_file`, whose callers prove that those
 // bytes rebuild the file. `Catalog.rename` proves that it keeps both, whatever their names.
@@ -161,7 +162,7 @@ Save is cli.Cli { note as "--note TEXT" }
 
 // Each command claims how the catalog that it saves differs from the one that it loaded.
 
-fn add(folder: Path, options: Add) {
+fn add(folder: io.Folder, options: Add) {
   claim if succeeds { store.commit returned _ and pack.write never failed }
   claim before store.commit(_, saved) {
     last store.load returned loaded
@@ -244,7 +245,7 @@ fn Add.name_for(self, file: cli.File) -> Text { @name else own_name(file.text())
 // Returns a path's last part.
 fn own_name(path: Str) -> Text { path.cut_last('/').1 else path }
 
-fn get(folder: Path, name: Str, out: Path?) {
+fn get(folder: io.Folder, name: Str, out: Path?) {
   // The output is only touched once the named file has been rebuilt, so a refusal leaves it alone.
   claim before io.save_or_print(target, _) {
     identical(target, out) and store.Store.get(_, name) returned _
@@ -252,7 +253,6 @@ fn get(folder: Path, name: Str, out: Path?) {
 
   claim if succeeds { io.save_or_print returned _ }
 
-  if out is some(path) and would_save_in(folder, path) { fail Problem.output_in_store }
   contents = store.inspect(folder, opened => opened.get(name))
   io.save_or_print(out, write => write(contents))
 }
@@ -266,7 +266,7 @@ fn would_save_in(folder: Path, out: Path) -> Bool {
   }
 }
 
-fn remove(folder: Path, names: [Text]) {
+fn remove(folder: io.Folder, names: [Text]) {
   claim if succeeds { store.commit returned _ and pack.write never failed }
   claim before store.commit(_, saved) {
     last store.load returned loaded
@@ -281,7 +281,7 @@ fn remove(folder: Path, names: [Text]) {
   store.change(folder, (edit opened) => changes.remove(edit opened, Set.of(names)))
 }
 
-fn rename(folder: Path, from: Str, to: Str, may_replace: Bool) {
+fn rename(folder: io.Folder, from: Str, to: Str, may_replace: Bool) {
   claim if succeeds { store.commit returned _ and pack.write never failed }
   claim before store.commit(_, saved) {
     last store.load returned loaded
@@ -300,7 +300,7 @@ fn rename(folder: Path, from: Str, to: Str, may_replace: Bool) {
   store.change(folder, (edit opened) => changes.rename(edit opened, from, to, may_replace))
 }
 
-fn set_favorites(folder: Path, names: [Text], is_favorite: Bool) {
+fn set_favorites(folder: io.Folder, names: [Text], is_favorite: Bool) {
   claim if succeeds { store.commit returned _ and pack.write never failed }
   claim before store.commit(_, saved) {
     last store.load returned loaded
@@ -319,7 +319,7 @@ fn set_favorites(folder: Path, names: [Text], is_favorite: Bool) {
   })
 }
 
-fn repack_store(folder: Path, options: Repack) {
+fn repack_store(folder: io.Folder, options: Repack) {
   claim if succeeds { store.commit returned _ and pack.write never failed }
   claim before store.commit(_, saved) {
     last store.load returned loaded
@@ -347,7 +347,7 @@ fn repack_store(folder: Path, options: Repack) {
   print("The files took {before.with_commas()} bytes, and now take {after.with_commas()}.\n")
 }
 
-fn save(folder: Path, working_folder: Path, note: Str) {
+fn save(folder: io.Folder, working_folder: Path, note: Str) {
   claim if succeeds { store.commit returned _ and pack.write never failed }
   claim before store.commit(_, saved) {
     last store.load returned loaded
@@ -368,7 +368,7 @@ fn save(folder: Path, working_folder: Path, note: Str) {
   print(line)
 }
 
-fn forget(folder: Path, numbers: [Int]) {
+fn forget(folder: io.Folder, numbers: [Int]) {
   claim if succeeds { store.commit returned _ and pack.write never failed }
   claim before store.commit(_, saved) {
     last store.load returned loaded
@@ -380,7 +380,7 @@ fn forget(folder: Path, numbers: [Int]) {
   store.change(folder, (edit opened) => snapshots.forget(edit opened, numbers))
 }
 
-fn verify(folder: Path) {
+fn verify(folder: io.Folder) {
   claim if succeeds {
     any store.Store.find_damage(_) returned damage { damage.is_empty() }
   }
@@ -394,7 +394,25 @@ fn verify(folder: Path) {
 
 fn print(text: [u8]) { io.with_stdout(write => write(text)) }
 
-fn run(folder: Path, command: Command) {
+// These go by the store's path, so they're asked at once, while it still leads to the open folder.
+fn refuse_paths_in_store(store_path: Path, command: Command) {
+  match command {
+    :get(_, options) => if options.out is some(out) and would_save_in(store_path, out.path()) {
+      fail Problem.output_in_store
+    }
+    :save(folder, _) | :checkout(_, folder) => if io.is_within(folder.path(), store_path) {
+      fail Problem.folder_in_store(folder.path().display())
+    }
+    else => {}
+  }
+}
+
+fn run(path: Path, command: Command) {
+  claim io.Folder.open_to_edit.calls.size <= 1
+
+  if command is :init(_) { io.make_folders(path) }
+  folder = store.open(path)
+  refuse_paths_in_store(path, command)
   match command {
     :init(init) =>
       store.create(folder, Limits { steps: init.max_steps, favorite_steps: init.favorite_steps })

@@ -46,7 +46,8 @@ fn flip_byte(path: Str, at: Size) {
 
 // Describes the trees by name, as in "a b<a", where a is whole and b is based on it.
 fn shape() -> Text {
-  files = main_host().run_function(() => store.inspect("store", opened => opened.catalog.files))
+  files = main_host()
+    .run_function(() => store.inspect(store.open("store"), opened => opened.catalog.files))
   files
     .map((name, entry) => if entry.base is some(base) { "{name}<{base}" } else { name })
     .sorted()
@@ -144,7 +145,9 @@ test "a variant is stored against its nearest relative, and a stranger is kept w
 }
 
 fn stored_size(name: Str) -> Size {
-  main_host().run_function(() => store.inspect("store", opened => opened.entry(name).extent.size))
+  main_host().run_function(
+    () => store.inspect(store.open("store"), opened => opened.entry(name).extent.size)
+  )
 }
 
 test "three bytes more or fewer in a voxel bottle cost little" with scenarios {
@@ -423,7 +426,7 @@ type Backup = Map<Text, List<u8>>
 fn back_up_during_a_change() -> Backup {
   main_host().run_function(() => {
     var backup: Backup = Map()
-    store.change("store", (edit _) => {
+    store.change(store.open("store"), (edit _) => {
       backup = Map.of(io.list_names("store"), name => (name, io.read("store/{name}")))
     })
 
@@ -949,7 +952,7 @@ test "even a forged catalog can't lead a checkout out of its folder" with scenar
   path = each("../escaped", "../../escaped", "caps/../../../escaped", "/here/escaped", "")
   with_store(() => {
     _ = ok("add round")
-    main_host().run_function(() => store.change("store", (edit opened) => {
+    main_host().run_function(() => store.change(store.open("store"), (edit opened) => {
       var history = opened.catalog.history
       versions = Map<Text, Text>.of_pairs([(path, "round")])
       history.record(Snapshot { time: Moment.epoch(), note: "", versions }, Set())
@@ -1395,12 +1398,25 @@ test "a renamed version outlasts its snapshots, even if it's renamed back" with 
   })
 }
 
-// Runs a command, and calls `meddle` just before its nth file operation. Returns none if the
-// command has fewer.
-fn run_with_meddler(command: Str, operation: Int, meddle: concurrent fn()) -> CommandResult? {
+fn copy_store(to: Str) {
+  for name, contents in files_in("store") { write_file("{to}/{name}", contents) }
+}
+
+// Runs a command on `twin`, a copy of the store. Returns its outcome and how many file operations
+// it made.
+fn rehearse(command: Str) -> (CommandResult, Int) {
+  copy_store("twin")
+  start = sim.file_operations()
+  outcome = run_command("twin {command}")
+  (outcome, sim.file_operations() - start)
+}
+
+// Runs a command on the store, and calls `meddle` just before one of its file operations.
+fn run_with_meddler(command: Str, operation: Int, meddle: concurrent fn()) -> CommandResult {
   (outcome, meddled) =
-    sim.pause_at_file_operation(operation, 1m, () => run_command(command), _ => meddle())
-  if meddled is none { none } else { outcome }
+    sim.pause_at_file_operation(operation, 1m, () => run_command("store {command}"), _ => meddle())
+  expect meddled is not none
+  outcome
 }
 
 // What another program does to the file work/a.
@@ -1439,12 +1455,12 @@ test "whenever a file is edited, it's stored as bytes that it had, or nothing ch
     with scenarios {
   set_time_limit(300s)
   (command, name) = each(("save work", "a@1"), ("add work/a", "a"))
-  (meddling, operation) = (each(Meddling.all), each(1..=200))
+  meddling = each(Meddling.all)
   with_store(() => {
     write_file("work/a", meddling.states()[0])
     before = files_in("store")
-    outcome = run_with_meddler("store {command}", operation, () => meddling.run()) else return
-    expect operation < 200
+    (_, operations) = rehearse(command)
+    outcome = run_with_meddler(command, each(1..=operations), () => meddling.run())
 
     if outcome.exit_code == 0 {
       expect retrieved(name) is some(stored) and meddling.states().has(stored)
@@ -1475,19 +1491,13 @@ const every_command: List<Text> = [
   "add square nope",
 ]
 
-fn copy_store(to: Str) {
-  for name, contents in files_in("store") { write_file("{to}/{name}", contents) }
-}
-
 test "whenever another store is moved into place, a command ends in the one that it began in"
     with scenarios {
-  set_time_limit(600s)
-
-  // Before its first operation, a command hasn't begun in either.
-  (command, operation) = (each(every_command), each(2..=200))
+  set_time_limit(300s)
+  command = each(every_command)
   with_two_snapshots(() => {
     _ = ok("add round")
-    for name in ["laptop", "twin"] { copy_store(name) }
+    copy_store("laptop")
     for step in ["add sloped", "forget 2"] { expect run_command("laptop {step}").exit_code == 0 }
 
     // These are a killed change's, which only a change to their own store may clear away.
@@ -1496,19 +1506,20 @@ test "whenever another store is moved into place, a command ends in the one that
     }
 
     laptop = files_in("laptop")
-    outcome = run_with_meddler("store {command}", operation, () => {
+    (undisturbed, operations) = rehearse(command)
+    delete("monday")
+
+    // Before its first operation, a command hasn't begun in either store.
+    outcome = run_with_meddler(command, each(2..=operations), () => {
       main_host().run_function(() => {
         io.rename("store", "moved")
         io.rename("laptop", "store")
       })
-    }) else return
+    })
 
-    expect operation < 200
     expect files_in("store") == laptop
-
-    delete("monday")
-    undisturbed = run_command("twin {command}")
     expect (outcome.exit_code, outcome.stdout) == (undisturbed.exit_code, undisturbed.stdout)
+    expect names_in("moved") == names_in("twin")
     for look in ["report", "verify"] {
       expect run_command("moved {look}") == run_command("twin {look}")
     }

@@ -2,11 +2,12 @@ import system { FakeDisk }
 
 with Fs, Disk, FileInfo, FileControl = FakeDisk.new()
 
+fn folder() -> io.Folder { io.Folder.open_or_create("store") }
+
 fn write_parts(parts: [List<u8>]) -> List<Extent> {
-  io.make_folders("store")
   var extents = List<Extent>()
   write(
-    "store",
+    folder(),
     7,
     _ => {},
     (edit writer) => for part in parts { extents.push(writer.append(part)) },
@@ -15,8 +16,8 @@ fn write_parts(parts: [List<u8>]) -> List<Extent> {
 }
 
 test "each part reads back from a sealed pack" (parts: List<List<u8>>) {
-  for index, extent in write_parts(parts) { expect read("store", extent) == parts[index] }
-  expect is_intact("store", 7)
+  for index, extent in write_parts(parts) { expect read(folder(), extent) == parts[index] }
+  expect is_intact(folder(), 7)
 }
 
 test "changing any byte, or cutting the pack there, breaks its seal" {
@@ -25,19 +26,18 @@ test "changing any byte, or cutting the pack there, breaks its seal" {
   at = each(0..contents.size)
   if each(true, false) { contents[at] ^= 1 } else { contents.truncate(at) }
   io.save("store/000007.pack", contents)
-  expect not is_intact("store", 7)
+  expect not is_intact(folder(), 7)
 }
 
 test "a sealed pack can't be written over" {
   extent = write_parts([[1, 2, 3]])[0]
   expect write_parts([[4, 5, 6]]) fails io.Error { reason: :exists, .. }
-  expect read("store", extent) == [1, 2, 3]
+  expect read(folder(), extent) == [1, 2, 3]
 }
 
 test "a pack whose filling fails leaves nothing behind" {
-  io.make_folders("store")
   expect write(
-    "store",
+    folder(),
     7,
     _ => {},
     (edit writer) => {
@@ -51,9 +51,9 @@ test "a pack whose filling fails leaves nothing behind" {
 
 test "nothing is read from past a pack's end, or from one that's gone" {
   extent = write_parts([[1, 2, 3]])[0]
-  expect read("store", Extent { ..extent, size: 1 << 50 }) is none
-  remove("store", 7)
-  expect read("store", extent) is none and not is_intact("store", 7)
+  expect read(folder(), Extent { ..extent, size: 1 << 50 }) is none
+  remove(folder(), 7)
+  expect read(folder(), extent) is none and not is_intact(folder(), 7)
 }
 
 test "other files aren't taken for packs" {
@@ -62,5 +62,5 @@ test "other files aren't taken for packs" {
     io.save("store/{name}", "")
   }
 
-  expect list("store") == [7]
+  expect list(folder()) == [7]
 }

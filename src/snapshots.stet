@@ -19,7 +19,6 @@ pub fn save(edit store: Store, folder: Path, note: Str) {
 
   claim if succeeds { pack.write never failed }
 
-  if io.is_within(folder, store.folder) { fail Problem.folder_in_store(folder.display()) }
   time = Clock.now()
   top = io.Folder.open_to_read(folder)
   latest = store.catalog.history.latest_versions()
@@ -39,6 +38,7 @@ pub fn save(edit store: Store, folder: Path, note: Str) {
     if is_new { made.add(name) }
   }
 
+  prove every _, name in versions { store.catalog.files.has(name) }
   var history = store.catalog.history
   history.record(Snapshot { time, note, versions }, made)
   store.catalog.set_history(history)
@@ -132,7 +132,6 @@ pub fn check_out(store: Store, number: Int, folder: Path) {
   claim if succeeds { io.Folder.rename_new returned _ }
 
   snapshot = store.catalog.history.snapshot(number)
-  if io.is_within(folder, store.folder) { fail Problem.folder_in_store(folder.display()) }
   new_folder.create(folder, tree => {
     for path, name in snapshot.versions { new_folder.add_file(tree, path, store.get(name)) }
   })

@@ -4,7 +4,7 @@ import ./catalog { Limits }
 import ./pack
 import ./repack
 import ./samples { bottle }
-import ./store { change, create, inspect }
+import ./store { change, create, inspect, open }
 
 with Fs, Disk, FileInfo, FileControl = FakeDisk.new()
 
@@ -114,7 +114,7 @@ fn Model.apply(edit self, action: Action) -> Bool {
 
 // Does it for real, and returns false if it's refused.
 fn Action.run(self) -> Bool {
-  change("store", (edit store) => match self {
+  change(open("store"), (edit store) => match self {
     :edit_and_save(place, shape) => {
       work = io.Folder.open_to_edit("work")
       work.remove(place.path)
@@ -136,7 +136,7 @@ fn Action.run(self) -> Bool {
 }
 
 fn Model.check(self) {
-  inspect("store", store => {
+  inspect(open("store"), store => {
     expect store.catalog.files.keys().sorted() == @files.keys().sorted()
     for name, file in @files { expect store.get(name) == contents(file.shape) }
 
@@ -164,7 +164,7 @@ const morning: List<Action> = [
 type Day = List<Action> where it.size <= 12
 
 fn start() {
-  create("store", Limits { steps: 3, favorite_steps: 1 })
+  create(io.Folder.open_or_create("store"), Limits { steps: 3, favorite_steps: 1 })
   io.make_folders("work/caps")
 }
 
@@ -199,7 +199,7 @@ test "any kind of file can be given any kind of name" {
   ])
 }
 
-fn find_damage() -> List<Problem> { inspect("store", store => store.find_damage()) }
+fn find_damage() -> List<Problem> { inspect(open("store"), store => store.find_damage()) }
 
 test "whichever pack is lost, forgetting and then removing what's damaged clears it" (
   day: Day,
@@ -208,14 +208,14 @@ test "whichever pack is lost, forgetting and then removing what's damaged clears
   set_time_limit(120s)
   start()
   for action in morning + day { _ = action.run() }
-  packs = pack.list("store")
+  packs = pack.list(open("store"))
   if packs.is_empty() { return }
-  pack.remove("store", packs[lost % packs.size])
+  pack.remove(open("store"), packs[lost % packs.size])
 
   numbers = find_damage().filter_map(found => if found is :damaged_snapshot(n) { n } else { none })
-  change("store", (edit store) => forget(edit store, numbers))
+  change(open("store"), (edit store) => forget(edit store, numbers))
   names: List<Text> =
     find_damage().filter_map(found => if found is :damaged_file(name) { name } else { none })
-  change("store", (edit store) => changes.remove(edit store, Set.of(names)))
+  change(open("store"), (edit store) => changes.remove(edit store, Set.of(names)))
   expect find_damage().is_empty()
 }

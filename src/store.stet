@@ -7,9 +7,11 @@
 // A pack that's newer than the catalog may be a killed change's, or someone may have put an older
 // catalog back, even with a draft. To tell which, the draft records each pack's seal while the pack
 // is still staged. From then on, the folder has that pack, staged or not, for as long as the draft.
+//
+// A command opens the folder once, and only works through that. So it stays in the same store,
+// even if the folder is moved and another takes its name.
 import bytes { Bytes }
 import cores
-import file_changes
 import file_trees
 import io
 import sha256
@@ -19,6 +21,7 @@ import ./pack
 import ./problem { Problem }
 
 const seal_size = 32
+const catalog_name = "catalog"
 
 // The catalog file holds this, and then its SHA-256. Packs from `next_pack` on have never been part
 // of the store, so their numbers are free.
@@ -31,7 +34,7 @@ type Seals = Map<Size, List<u8>>
 Saved is Bytes { is_saved = true }
 
 pub type Store {
-  pub readonly folder: Path,
+  pub readonly folder: read io.Folder,
   pub catalog: Catalog,
   next_pack: Size,
   seals: Seals,
@@ -40,31 +43,39 @@ pub type Store {
   draft_number: Size,
 }
 
-pub fn create(folder: Path, limits: Limits) {
+pub fn open(path: Path) -> io.Folder {
+  io.Folder.open_to_edit(path) catch io.Error { reason: :missing, .. } {
+    fail Problem.not_a_store(path.display())
+  }
+}
+
+pub fn create(folder: io.Folder, limits: Limits) {
   // An empty catalog never replaces a store's.
   claim before save(made) {
-    made.folder == folder and any io.list_names(listed) returned names {
-      listed == folder and every name in names { file_trees.is_unfinished(name) }
+    made.folder == folder and any io.Folder.list_names(listed, below) returned names {
+      listed == folder and below == "" and every name in names { file_trees.is_unfinished(name) }
     }
   }
 
-  io.make_folders(folder)
-  _lock = lock(folder, shared: false)
-  if not io.list_names(folder).all(name => file_trees.is_unfinished(name)) {
-    fail Problem.not_empty(folder.display())
+  _lock = folder.lock()
+  if not folder.list_names().all(name => file_trees.is_unfinished(name)) {
+    fail Problem.not_empty(folder.name)
   }
 
   save(Store { folder, catalog: Catalog(limits), next_pack: 1, seals: Map(), draft_number: 1 })
 }
 
 // Looks at a store while no other command can change it.
-pub fn inspect<T: Owned, E>(folder: Path, look: fn(Store) -> T fails E | Problem | io.Error) -> T {
-  _lock = lock(folder, shared: true)
+pub fn inspect<T: Owned, E>(
+  folder: io.Folder,
+  look: fn(Store) -> T fails E | Problem | io.Error,
+) -> T {
+  _lock = folder.lock(shared: true)
   look(load(folder))
 }
 
 // Every command that changes a store goes through here, and takes effect whole or not at all.
-pub fn change<E>(folder: Path, work: fn(edit Store) fails E | Problem | io.Error) {
+pub fn change<E>(folder: io.Folder, work: fn(edit Store) fails E | Problem | io.Error) {
   // Apart from leftovers, a pack is only removed once a catalog that doesn't need it is saved.
   claim before pack.remove(_, removed) {
     if commit called {
@@ -103,7 +114,7 @@ pub fn change<E>(folder: Path, work: fn(edit Store) fails E | Problem | io.Error
   // Cleaning up saves only the catalog that was already there.
   claim before save(saved) { last load returned loaded and identical(saved, loaded) }
 
-  _lock = lock(folder, shared: false)
+  _lock = folder.lock()
   before = load(folder)
   refuse_foreign_packs(before)
   clean_up(before)
@@ -127,27 +138,27 @@ pub fn change<E>(folder: Path, work: fn(edit Store) fails E | Problem | io.Error
   }
 }
 
-fn draft_path(folder: Path, number: Size) -> Path { "{folder}/catalog.draft-{number}" }
+fn draft_name(number: Size) -> Text { "catalog.draft-{number}" }
 
-fn list_drafts(folder: Path) -> List<Size> {
-  io.list_names(folder).filter_map(name => {
+fn list_drafts(folder: io.Folder) -> List<Size> {
+  folder.list_names().filter_map(name => {
     digits = try name.strip_prefix("catalog.draft-")
     Size.of(try digits.parse_digits(10))
   })
 }
 
-fn begin_draft(store: Store) -> Path {
+fn begin_draft(store: Store) -> Text {
   // A rename would replace even a catalog that its owner has made read-only.
-  _ = io.open_to_write(catalog_path(store.folder), create: false)
+  _ = store.folder.open_to_write(catalog_name, create: false)
 
-  draft = draft_path(store.folder, store.draft_number)
-  _ = io.create_new(draft, replacing: catalog_path(store.folder))
-  io.sync(store.folder)  // No pack may survive a power cut that its draft doesn't.
+  draft = draft_name(store.draft_number)
+  _ = store.folder.create_new(draft, replacing: catalog_name)
+  store.folder.sync()  // No pack may survive a power cut that its draft doesn't.
   draft
 }
 
-fn record_seal(draft: Path, seal: [u8]) {
-  file = io.open_to_write(draft, create: false)
+fn record_seal(folder: io.Folder, draft: Str, seal: [u8]) {
+  file = folder.open_to_write(draft, create: false)
   file.add(seal)
   file.sync()
 }
@@ -167,22 +178,20 @@ fn seals_in_draft(draft: [u8], first_pack: Size) -> Map<Int, List<u8>> {
 }
 
 // One rename saves the change and ends its draft, so no draft is left to list a saved pack.
-fn commit(draft: Path, store: Store) {
+fn commit(draft: Str, store: Store) {
   // What replaces the catalog has been synced, and reads back as this store's.
-  claim before io.rename(from, _, _) {
-    io.sync(store.folder) returned _
-      and last io.save(path, sealed, true) returned _
-      and path == from
+  claim before io.Folder.rename(_, from) {
+    io.Folder.sync(_, "") returned _
+      and last io.Folder.save(_, name, sealed, _, true) returned _
+      and name == from
       and decode(sealed) == store.saved()
   }
 
-  claim if succeeds {
-    io.rename(draft, catalog_path(store.folder), true) returned _
-  }
+  claim if succeeds { io.Folder.rename(_, draft, catalog_name, true) returned _ }
 
-  io.save(draft, encode(store.saved()))
-  io.sync(store.folder)  // The new packs' names have to last if the catalog does.
-  io.rename(draft, catalog_path(store.folder))
+  store.folder.save(draft, encode(store.saved()))
+  store.folder.sync()  // The new packs' names have to last if the catalog does.
+  store.folder.rename(draft, catalog_name)
 }
 
 // Undoes a change that began from this catalog and wasn't saved, if there is one, and clears away
@@ -193,11 +202,11 @@ fn discard_drafts(store: Store) {
 
   // A power cut mustn't bring back a pack without its draft, or a draft without its packs.
   drafts = list_drafts(store.folder)
-  if not drafts.is_empty() { io.sync(store.folder) }
-  for number in drafts { io.remove(draft_path(store.folder, number), durable: false) }
+  if not drafts.is_empty() { store.folder.sync() }
+  for number in drafts { store.folder.remove(draft_name(number), durable: false) }
 
   staged = pack.list_staged(store.folder)
-  if not staged.is_empty() { io.sync(store.folder) }
+  if not staged.is_empty() { store.folder.sync() }
   for number in staged { pack.remove_staged(store.folder, number) }
 }
 
@@ -214,8 +223,8 @@ fn unsaved_packs(store: Store) -> List<Size> {
   newer = unused_packs(store).filter(number => number >= store.next_pack)
   if newer.is_empty() { return [] }
 
-  path = draft_path(store.folder, store.draft_number)
-  draft = io.read(path) catch io.Error { reason: :missing, .. } { return [] }
+  name = draft_name(store.draft_number)
+  draft = store.folder.read(name) catch io.Error { reason: :missing, .. } { return [] }
   seals = seals_in_draft(draft, store.draft_number)
   staged = pack.list_staged(store.folder)
   for number in newer {
@@ -232,8 +241,8 @@ fn unsaved_packs(store: Store) -> List<Size> {
 spec fn was_found_unsaved(store: Store, number: Size) -> Bool {
   number >= store.next_pack
     and (any pack.list_staged(_) returned staged { not staged.has(number) })
-    and any io.read(path, _) returned draft {
-      path == draft_path(store.folder, store.draft_number)
+    and any io.Folder.read(_, name, _) returned draft {
+      name == draft_name(store.draft_number)
         and any seals_in_draft(parsed, first_pack) returned seals {
           parsed == draft
             and first_pack == store.draft_number
@@ -264,7 +273,7 @@ fn remove_freed_packs(before: Store, after: Store) {
 
 // Removes what a change has left behind if it failed or was killed.
 fn clean_up(store: Store) {
-  _ = file_changes.remove_temps(store.folder)
+  remove_temps(store.folder)
   discard_drafts(store)
 
   // If this catalog's own packs don't hold its files, an unused one may have their only copies.
@@ -275,6 +284,15 @@ fn clean_up(store: Store) {
   // change stopped before its sync. Saving again rules that out.
   save(store)
   for number in unused { pack.remove(store.folder, number) }
+}
+
+// Removes the files that a killed command was saving. `file_changes.remove_temps` needs a path.
+fn remove_temps(folder: io.Folder) {
+  for name in folder.list_names() {
+    if file_trees.is_unfinished(name) and folder.stat(name)?.kind == :file {
+      folder.remove(name, durable: false)
+    }
+  }
 }
 
 fn refuse_newer_packs(store: Store) {
@@ -322,23 +340,15 @@ spec fn is_leftover(store: Store, number: Size) -> Bool {
     }
 }
 
-fn lock(folder: Path, shared: Bool) -> io.Lock {
-  io.lock("{folder}/", shared: shared) catch io.Error { reason: :missing, .. } {
-    fail Problem.not_a_store(folder.display())
-  }
-}
-
-fn catalog_path(folder: Path) -> Path { "{folder}/catalog" }
-
-fn load(folder: Path) -> Store {
+fn load(folder: io.Folder) -> Store {
   claim if succeeds {
-    result.folder == folder and any io.read(path, _) returned sealed {
-      path == catalog_path(folder) and decode(sealed) == result.saved()
+    result.folder == folder and any io.Folder.read(_, name, _) returned sealed {
+      name == catalog_name and decode(sealed) == result.saved()
     }
   }
 
-  sealed = io.read(catalog_path(folder)) catch io.Error { reason: :missing, .. } {
-    fail Problem.not_a_store(folder.display())
+  sealed = folder.read(catalog_name) catch io.Error { reason: :missing, .. } {
+    fail Problem.not_a_store(folder.name)
   }
 
   saved = decode(sealed) else fail Problem.damaged_catalog
@@ -352,11 +362,11 @@ fn load(folder: Path) -> Store {
 }
 
 fn save(store: Store) {
-  claim before io.save(path, sealed, _) {
-    path == catalog_path(store.folder) and decode(sealed) == store.saved()
+  claim before io.Folder.save(_, name, sealed) {
+    name == catalog_name and decode(sealed) == store.saved()
   }
 
-  io.save(catalog_path(store.folder), encode(store.saved()))
+  store.folder.save(catalog_name, encode(store.saved()))
 }
 
 fn Store.saved(self) -> Saved {
@@ -412,12 +422,12 @@ pub fn Store.get_if_intact(self, name: Str) -> List<u8>? {
 // Writes a new pack, which is kept if the catalog refers to it when the change ends.
 pub fn Store.write_pack<E>(edit self, fill: fn(edit pack.Writer, edit Catalog) fails E | io.Error) {
   (folder, number) = (@folder, @next_pack)
-  draft = draft_path(folder, @draft_number)
+  draft = draft_name(@draft_number)
   @next_pack += 1
   pack.write(
     folder,
     number,
-    seal => record_seal(draft, seal),
+    seal => record_seal(folder, draft, seal),
     (edit writer) => fill(edit writer, edit @catalog),
   )
 }
@@ -480,7 +490,7 @@ pub fn Store.disk_size(self) -> Size {
     }
   }
 
-  var sizes: List<Size> = [io.open(catalog_path(@folder)).size()]
+  var sizes: List<Size> = [@folder.open(catalog_name).size()]
   for number in @catalog.packs() {
     sizes.push(pack.size(@folder, number) else fail Problem.damaged_pack(pack.file_name(number)))
   }
@@ -521,6 +531,6 @@ pub fn Store.find_damage(self) -> List<Problem> {
   damage
 }
 
-spec fn was_found_intact(folder: Path, number: Size) -> Bool {
+spec fn was_found_intact(folder: io.Folder, number: Size) -> Bool {
   any pack.is_intact(searched, checked) returned true { searched == folder and checked == number }
 }

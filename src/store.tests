@@ -22,6 +22,10 @@ type Action =
 data ModelFile { contents: List<u8>, is_favorite: Bool = false }
 data Model { files: Map<Text, ModelFile> = Map(), limits: Limits }
 
+fn saved() -> Saved { inspect(open("store"), Store.saved) }
+fn disk_size() -> Size { inspect(open("store"), Store.disk_size) }
+fn find_damage() -> List<Problem> { inspect(open("store"), Store.find_damage) }
+
 fn Contents.bytes(self) -> List<u8> {
   match self {
     :variant(shoulder, cap) => bottle(1, shoulder, cap)
@@ -32,16 +36,17 @@ fn Contents.bytes(self) -> List<u8> {
 
 fn Model.add(edit self, name: Str, contents: List<u8>) {
   if @files.get_or_insert(name, ModelFile { contents }).contents == contents {
-    change("store", (edit store) => changes.add(edit store, name, contents))
+    change(open("store"), (edit store) => changes.add(edit store, name, contents))
   } else {
-    expect change("store", (edit store) => changes.add(edit store, name, contents)) fails Problem(
-      :name_taken(_)
-    )
+    expect change(
+      open("store"),
+      (edit store) => changes.add(edit store, name, contents),
+    ) fails Problem(:name_taken(_))
   }
 }
 
 fn rename_file(from: Str, to: Str, may_replace: Bool) {
-  change("store", (edit store) => changes.rename(edit store, from, to, may_replace))
+  change(open("store"), (edit store) => changes.rename(edit store, from, to, may_replace))
 }
 
 fn Model.rename(edit self, from: Str, to: Str, may_replace: Bool) {
@@ -61,33 +66,37 @@ fn Model.run(edit self, action: Action) {
     :add(file, contents) => @add(file.name, contents.bytes())
     :remove(first, second) => {
       names = Set.of(@files.keys().filter(name => name == first.name or name == second.name))
-      change("store", (edit store) => changes.remove(edit store, names))
+      change(open("store"), (edit store) => changes.remove(edit store, names))
       @files.retain((name, _) => not names.has(name))
     }
     :rename(from, to, may_replace) => @rename(from.name, to.name, may_replace)
     :set_favorite(file, is_favorite) => {
       if not @files.has(file.name) { return }
-      change("store", (edit store) => changes.set_favorite(edit store, file.name, is_favorite))
+      change(
+        open("store"),
+        (edit store) => changes.set_favorite(edit store, file.name, is_favorite),
+      )
       @files[file.name].is_favorite = is_favorite
     }
     :repack => {
-      before = load("store").catalog.stored_size()
-      change("store", (edit store) => repack.repack(edit store, @limits))
-      expect load("store").catalog.stored_size() <= before and pack.list("store").size <= 1
+      before = saved().catalog.stored_size()
+      change(open("store"), (edit store) => repack.repack(edit store, @limits))
+      expect saved().catalog.stored_size() <= before and pack.list(open("store")).size <= 1
     }
     :set_limits(steps, favorite_steps) => {
       @limits = Limits { steps, favorite_steps }
-      change("store", (edit store) => repack.repack(edit store, @limits))
+      change(open("store"), (edit store) => repack.repack(edit store, @limits))
     }
   }
 }
 
 fn Model.check(self) {
-  store = load("store")
+  folder = open("store")
+  store = load(folder)
   entries = store.catalog.files
   expect store.catalog.limits == @limits
   expect entries.keys().sorted() == @files.keys().sorted()
-  expect Set.of(pack.list("store")) == Set.of(entries.map((_, entry) => entry.extent.pack))
+  expect Set.of(pack.list(open("store"))) == Set.of(entries.map((_, entry) => entry.extent.pack))
   for name, file in @files {
     expect store.get(name) == file.contents
     expect entries[name].design.is_favorite == file.is_favorite
@@ -106,17 +115,17 @@ fn Model.check(self) {
 test "the rules hold after every step of any history" (actions: List<Action>) {
   set_time_limit(120s)
   var model = Model { limits: Limits { steps: 3, favorite_steps: 1 } }
-  create("store", model.limits)
+  create(io.Folder.open_or_create("store"), model.limits)
 
   // A line of variants that reaches the limit makes even a short history worth running.
   for i, name in ["a", "b", "c", "d", "e"] { model.add(name, bottle(1, i / 2, (i + 1) / 2)) }
-  expect load("store").entry("d").depth == 3
+  expect saved().catalog.files["d"].depth == 3
 
   var sealed = Map<Size, List<u8>>()
   for action in actions {
     model.run(action)
     model.check()
-    for number in pack.list("store") {
+    for number in pack.list(open("store")) {
       contents = io.read("store/{pack.file_name(number)}")
       expect sealed.get_or_insert(number, contents) == contents
     }
@@ -126,27 +135,27 @@ test "the rules hold after every step of any history" (actions: List<Action>) {
 test "an edit that keeps half of a file is stored in its new bytes plus 100" (drawn: Edit) {
   modest = Edit { ..drawn, removed: drawn.removed / 2 }
   _ = live_through([:add(:a, :raw(modest.base())), :add(:b, :raw(modest.target()))])
-  expect load("store").entry("b").extent.size <= modest.new_bytes().size + 100
+  expect saved().catalog.files["b"].extent.size <= modest.new_bytes().size + 100
 }
 
 data Pack { number: Size, contents: List<u8> }
 
 fn packs_on_disk() -> List<Pack> {
-  pack.list("store")
+  pack.list(open("store"))
     .map(number => Pack { number, contents: io.read("store/{pack.file_name(number)}") })
 }
 
 // Makes a store with this history, and returns every pack that it has ever had.
 fn live_through(actions: [Action]) -> List<Pack> {
   var model = Model { limits: Limits { steps: 3, favorite_steps: 1 } }
-  create("store", model.limits)
+  create(io.Folder.open_or_create("store"), model.limits)
   var packs = List<Pack>()
   for action in actions {
     // Repacking an empty store writes a pack with nothing in it, and deletes it at once.
     if model.files.is_empty() and action is :repack | :set_limits(_, _) {
       header = "bottles pack 1\n"
       contents = concat([header, sha256.sha256(header)])
-      packs.push(Pack { number: load("store").next_pack, contents })
+      packs.push(Pack { number: saved().next_pack, contents })
     }
 
     model.run(action)
@@ -164,8 +173,8 @@ fn swap_catalogs(theirs: [Action], ours: [Action]) {
 
   // Removing every file would leave no pack in use.
   io.copy_file("theirs/catalog", "store/catalog")
-  names = Set.of(load("store").catalog.files.keys())
-  change("store", (edit store) => changes.remove(edit store, names)) catch Problem(_) {
+  names = Set.of(saved().catalog.files.keys())
+  change(open("store"), (edit store) => changes.remove(edit store, names)) catch Problem(_) {
     expect not only_ours.is_empty()
   }
 
@@ -194,18 +203,18 @@ test "wherever a pack is cut, the store isn't measured as smaller" {
     path: Path = "store/{pack.file_name(whole.number)}"
     for size in 0..whole.contents.size {
       io.save(path, whole.contents[..size])
-      expect load("store").disk_size() fails Problem(:damaged_pack(_))
+      expect disk_size() fails Problem(:damaged_pack(_))
     }
 
     io.save(path, whole.contents)
-    _ = load("store").disk_size()
+    _ = disk_size()
   }
 }
 
 test "whichever packs have broken seals, just those are found" {
   _ = live_through([Name.a, :b, :c, :d].map(name => Action.add(name, :raw(name.name.bytes))))
   var expected = List<Problem>()
-  for number in pack.list("store") {
+  for number in pack.list(open("store")) {
     if each(false, true) {
       // This is in the header, so the pack's file still comes back.
       Fs.files["store/{pack.file_name(number)}"][0] ^= 1
@@ -213,28 +222,29 @@ test "whichever packs have broken seals, just those are found" {
     }
   }
 
-  expect load("store").find_damage() == expected
+  expect find_damage() == expected
 }
 
 test "a power cut during a refused change doesn't make the catalog look old" {
-  create("store", Limits { steps: 3, favorite_steps: 1 })
+  create(io.Folder.open_or_create("store"), Limits { steps: 3, favorite_steps: 1 })
+  folder = open("store")
   Disk.power_loss_after = each(0..30)
-  expect change("store", (edit store) => {
+  expect change(folder, (edit store) => {
     changes.add(edit store, "round", "a round bottle")
     changes.add(edit store, "round", "a square one")
   }) fails _
 
   Disk.restart(each(0..10))
 
-  change("store", (edit store) => changes.add(edit store, "oval", "an oval bottle"))
-  expect load("store").catalog.files.keys() == ["oval"]
+  change(open("store"), (edit store) => changes.add(edit store, "oval", "an oval bottle"))
+  expect saved().catalog.files.keys() == ["oval"]
   expect io.list_names("store") == ["000001.pack", "catalog"]
 }
 
 type Job = nothing | add_two | add_another | refused_add | repack
 
 fn Job.run(self) {
-  change("store", (edit store) => match self {
+  change(open("store"), (edit store) => match self {
     :nothing => {}
     :add_another => changes.add(edit store, "cap", "a gold cap")
     :repack => repack.repack(edit store, store.catalog.limits)
@@ -254,22 +264,22 @@ fn Job.run_and_back_up(self, moment: Size) -> Map<Text, List<u8>>? {
 
 test "whenever a backup was made, restoring it costs no pack that a later change wrote" {
   set_time_limit(300s)
-  create("store", Limits { steps: 3, favorite_steps: 1 })
-  change("store", (edit store) => changes.add(edit store, "round", "a round bottle"))
+  create(io.Folder.open_or_create("store"), Limits { steps: 3, favorite_steps: 1 })
+  change(open("store"), (edit store) => changes.add(edit store, "round", "a round bottle"))
   (caught, moment) = (each(Job.add_two, Job.refused_add, Job.repack), each(0..=60))
   backup = caught.run_and_back_up(moment) else return
   expect moment < 60
 
   was_killed = each(false, true)
   if was_killed { Fs.files = backup }
-  caught_packs = pack.list("store")
+  caught_packs = pack.list(open("store"))
 
   // Doing the same again writes packs with the same numbers and the same seals.
   each(Job.all).run()
-  expect io.list_names("store").size == load("store").catalog.packs().size + 1
+  expect io.list_names("store").size == saved().catalog.packs().size + 1
 
   for path, contents in backup { Fs.files[path] = contents }
-  newer = pack.list("store").filter(number => number >= load("store").next_pack)
+  newer = pack.list(open("store")).filter(number => number >= saved().next_pack)
 
   // The change that the backup caught may count as killed, if the newer packs are all its own.
   later = newer.filter(number => {
@@ -280,8 +290,7 @@ test "whenever a backup was made, restoring it costs no pack that a later change
 
   packs = packs_on_disk()
   for _ in 0..2 {
-    expect load("store").find_damage() fails Problem(:stale_catalog(named))
-      and named == newer.map(pack.file_name)
+    expect find_damage() fails Problem(:stale_catalog(named)) and named == newer.map(pack.file_name)
     expect Job.repack.run() fails Problem(:stale_catalog(named))
       and named == newer.map(pack.file_name)
   }
@@ -291,7 +300,7 @@ test "whenever a backup was made, restoring it costs no pack that a later change
 
 test "a snapshot outlasts a repack, and keeps its versions from being removed" {
   _ = live_through([:add(:a, :variant(0, 0)), :add(:b, :variant(0, 1))])
-  change("store", (edit store) => {
+  change(open("store"), (edit store) => {
     var history = store.catalog.history
     for name in ["a", "b", "a"] {
       versions = Map<Text, Text>.of_pairs([("round", name)])
@@ -302,7 +311,7 @@ test "a snapshot outlasts a repack, and keeps its versions from being removed" {
   })
 
   Job.repack.run()
-  expect change("store", (edit store) => changes.remove(edit store, Set.of(["a"]))) fails Problem(
-    :held("a", numbers)
-  ) and numbers == [1, 3]
+  expect change(open("store"), (edit store) => changes.remove(edit store, Set.of([
+    "a",
+  ]))) fails Problem(:held("a", numbers)) and numbers == [1, 3]
 }

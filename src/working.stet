@@ -5,8 +5,8 @@ import ./problem { Problem }
 
 // Returns the path of every file below `top`, apart from the store's. Whatever a checkout couldn't
 // bring back is refused, and not passed over.
-pub fn list_files(top: io.Folder, store_folder: Path) -> List<Text> {
-  store = io.open(store_folder).stat()
+pub fn list_files(top: io.Folder, store_folder: io.Folder) -> List<Text> {
+  store = store_folder.stat() else fail store_folder.error("", :missing)
   entries =
     top.walk(enter: below => not (top.stat(below) is some(stat) and stat.is_same_file(store)))
 
