@@ -1525,3 +1525,19 @@ test "whenever another store is moved into place, a command ends in the one that
     }
   })
 }
+
+test "the client's choice outlasts its snapshot, and a damaged cap" with scenarios {
+  with_store(() => {
+    write_file("work/round.obj", "v 0 0 0\nv 30 0 0\nround body\n")
+    write_file("cap.obj", "GOLD CAP / 18 MM\n")
+    expect ok("save work") == "Snapshot 1: 1 new, 0 changed, 0 gone, 0 unchanged\n"
+    for step in ["add cap.obj", "rename round.obj@1 final.obj", "forget 1"] {
+      expect ok(step) == ""
+    }
+
+    write_file("store/000002.pack", "ruined\n")
+    expect_refusal("store rename cap.obj final.obj --replace", `"cap.obj" is damaged`)
+    expect ok("rename cap.obj old-cap.obj --replace") == ""
+    expect ok("get final.obj") == "v 0 0 0\nv 30 0 0\nround body\n"
+  })
+}
