@@ -297,6 +297,12 @@ fn rename(folder: io.Folder, from: Str, to: Str, may_replace: Bool) {
       and (may_replace or from == to or not loaded.catalog.files.has(to))
   }
 
+  // A file is only given up for one whose bytes have just come back from the disk.
+  claim before store.commit {
+    last store.load returned loaded
+      and (from == to or not loaded.catalog.files.has(to) or store.Store.get(_, from) returned _)
+  }
+
   store.change(folder, (edit opened) => changes.rename(edit opened, from, to, may_replace))
 }
 

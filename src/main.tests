@@ -1541,3 +1541,32 @@ test "the client's choice outlasts its snapshot, and a damaged cap" with scenari
     expect ok("get final.obj") == "v 0 0 0\nv 30 0 0\nround body\n"
   })
 }
+
+fn is_sound(name: Str) -> Bool { run_command("store get {name} -o out").exit_code == 0 }
+
+test "whichever packs are damaged, only a file that get would give can replace another"
+    with scenarios {
+  set_time_limit(120s)
+  names = ["round", "capped", "sloped", "square"]
+  (from, to) = (each(names), each(names))
+  with_store(() => {
+    _ = ok("add round capped sloped square")
+    for number in 1..=4 {
+      if each(false, true) { flip_byte("store/{pack.file_name(number)}", 30) }
+    }
+
+    (before, was_sound) = (files_in("store"), is_sound(from))
+    strands_damage = names.any(name => shape().contains("{name}<{to}") and not is_sound(name))
+    outcome = run_command("store rename {from} {to} --replace")
+    if from == to {
+      expect outcome == CommandResult {} and files_in("store") == before
+    } else if not was_sound {
+      expect outcome == CommandResult { exit_code: 1, stderr: "bottles: \"{from}\" is damaged\n" }
+      expect files_in("store") == before
+    } else if strands_damage {
+      expect outcome.exit_code == 1 and files_in("store") == before
+    } else {
+      expect outcome.exit_code == 0 and retrieved(to) == contents_of(from)
+    }
+  })
+}
