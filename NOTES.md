@@ -20,6 +20,7 @@
 12. A rename happens whole or not at all, and one that's refused changes nothing.
 13. A stored file's bytes are ones that it really had, within the limit that README.md gives.
 14. A command never changes any store but the one that it began in.
+15. A damaged file never replaces another, even a damaged one.
 
 ## Other rules
 - A step is one difference applied, so a whole copy takes 0. Each store has its own limits: 4 steps
@@ -44,7 +45,8 @@
   and its mark as `remove` would, so it's refused if a damaged file is based on it.
 - `rename --replace` is refused if a snapshot holds the other file, even if the bytes are the same, since
   rule 9 needs it. Rename that version out of the way first, or forget its snapshots.
-- A damaged file can be renamed, even with `--replace`, and stays damaged.
+- A damaged file can take a free name, even with `--replace`, and stays damaged. If it would replace
+  another file, the refusal says that it's damaged, whatever else stands in the way.
 - `init` needs a new or empty folder.
 - `get -o` replaces the file that it names, but never writes inside the store's folder.
 - The store's limit holds for favorites too, even if theirs is set higher.

@@ -43,6 +43,7 @@ single long write that was already under way. A pipe is read to its end.
 
 `rename` keeps a file's bytes and its favorite mark, and frees its old name. It refuses a name that
 another file has, unless you give `--replace`, which deletes that file and its mark in the same change.
+A damaged file can take a free name, but can't replace another.
 
 A command finishes in the folder that it began in, even if you move that away and put another store in
 its place. The other store isn't touched, so look for that command's changes in the folder that you moved.
@@ -125,7 +126,8 @@ library to do what it says. They leave two gaps:
 - `add` stores what it read from each file that you named, and `save` stores its new versions. That
   they add nothing else is only tested.
 - `remove` deletes just the files that you named.
-- `rename` moves a file and its mark to the new name. It only deletes another file with `--replace`.
+- `rename` moves a file and its mark to the new name. It only deletes another file with `--replace`,
+  and only once the file that takes its name has been rebuilt and checked.
 - `favorite` and `unfavorite` change just the marks of the files that you named.
 - `forget` only deletes a file that a save made, that you've never given to `add` or renamed with this
   release, that isn't a favorite and that no remaining snapshot holds. That it deletes all of those is

@@ -132,9 +132,10 @@ pub fn rename(edit store: Store, from: Str, to: Str, may_replace: Bool) {
   claim if succeeds { store.catalog.keeps_snapshots(old store.catalog) }
   claim if succeeds { pack.write never failed }
 
-  // A file is only deleted on request. If none is in the way, any stored file can be renamed.
+  // A file is only deleted on request, and for a sound one. If none is in the way, any stored file
+  // can be renamed.
   claim if from != to and (old store.catalog.files).has(to) {
-    may_replace or fails
+    fails or (may_replace and Store.get(_, from) returned _)
   } else {
     succeeds == (old store.catalog.files).has(from) and pack.write never called
   }
@@ -143,6 +144,7 @@ pub fn rename(edit store: Store, from: Str, to: Str, may_replace: Bool) {
   if from == to { return }
   if store.catalog.files.has(to) {
     if not may_replace { fail Problem.new_name_taken(to) }
+    _ = store.get(from)  // This refuses a damaged file.
     remove(edit store, Set.of([to]))
   }
 
