@@ -6,7 +6,7 @@ import server/scenarios {
 }
 import sim
 import ./history { Snapshot }
-import ./samples { bottle, noise, voxel_bottle }
+import ./samples { bottle, noise, stl, voxel_bottle }
 
 // Runs a command on the store, which has to succeed without a warning. Returns what it printed.
 fn ok(command: Str) -> Text {
@@ -1568,5 +1568,17 @@ test "whichever packs are damaged, only a file that get would give can replace a
     } else {
       expect outcome.exit_code == 0 and retrieved(to) == contents_of(from)
     }
+  })
+}
+
+test "a small part comes back without the large model beside it, whatever that's called"
+    with scenarios {
+  large = each("bottle", "zbottle")
+  with_store(() => {
+    write_file("work/{large}", stl(0, 200_000))
+    for part in 1..=5 { write_file("work/parts/{part}", stl(part, 500)) }
+    _ = saved()
+    if each(false, true) { _ = ok("repack") }
+    expect not shape().contains("<{large}")
   })
 }

@@ -50,3 +50,6 @@ pub fn Edit.target(self) -> List<u8> {
   end = start + (base.size - start) * @removed / 1000
   concat([base[..start], @new_bytes(), base[end..]])
 }
+
+// A binary STL file. It has only its header of zeros in common with any other.
+pub fn stl(seed: Int, size: Size) -> List<u8> { List.filled(80, u8(0)) + noise(seed, size) }
