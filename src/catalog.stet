@@ -248,12 +248,14 @@ pub spec fn Catalog.allows_depth(self, name: Str, design: Design, depth: Int) ->
     }
 }
 
-// Whether a file may be stored in this many bytes, whole or as a difference from this base.
+// Whether a file may be stored in this many bytes, whole or as a difference from this base. Getting
+// it back then takes rebuilding the base, so that's at most four times its size.
 pub spec fn Catalog.allows(self, name: Str, design: Design, base: Text?, size: Int) -> Bool {
   match base {
     none => size == design.size and @allows_depth(name, design, 0)
     some(base_name) => size < design.size
       and @files.get(base_name) is some(entry)
+      and entry.design.size <= 4 * design.size
       and @allows_depth(name, design, entry.depth + 1)
   }
 }

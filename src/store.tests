@@ -9,7 +9,7 @@ with Fs, Disk, FileInfo, FileControl = FakeDisk.new()
 
 type Name = a | b | c | d | e | f | g
 type Few = Int where 0 <= it <= 3
-type Contents = variant(shoulder: Few, cap: Few) | stranger(cap: Few) | raw(List<u8>)
+type Contents = variant(shoulder: Few, cap: Few) | stranger(cap: Few) | piece(Few) | raw(List<u8>)
 
 type Action =
   | add(Name, Contents)
@@ -30,6 +30,7 @@ fn Contents.bytes(self) -> List<u8> {
   match self {
     :variant(shoulder, cap) => bottle(1, shoulder, cap)
     :stranger(cap) => bottle(2, cap: cap)
+    :piece(which) => bottle(1)[..[100, 599, 600, 1500][which]]
     :raw(contents) => contents
   }
 }
@@ -102,6 +103,7 @@ fn Model.check(self) {
     expect entries[name].design.is_favorite == file.is_favorite
     var steps = 0, entry = entries[name]
     while entry.base is some(base) {
+      expect @files[base].contents.size <= 4 * entry.design.size
       steps += 1
       entry = entries[base]
     }
@@ -314,4 +316,17 @@ test "a snapshot outlasts a repack, and keeps its versions from being removed" {
   expect change(open("store"), (edit store) => changes.remove(edit store, Set.of([
     "a",
   ]))) fails Problem(:held("a", numbers)) and numbers == [1, 3]
+}
+
+// A random history seldom adds a file after a much larger relative.
+test "the rules hold for relatives of any sizes, in any order" {
+  set_time_limit(120s)
+  var model = Model { limits: Limits { steps: 3, favorite_steps: 1 } }
+  create(io.Folder.open_or_create("store"), model.limits)
+  sizes: List<Contents> = [:variant(0, 0), :piece(0), :piece(1), :piece(2), :piece(3)]
+  for name in [Name.a, :b, :c] { model.run(:add(name, each(sizes))) }
+  model.check()
+
+  model.run(each(Action.remove(:b, :b), Action.set_favorite(:c, true), Action.repack))
+  model.check()
 }
