@@ -27,7 +27,8 @@
   unless its owner chooses otherwise, and 1 for a favorite.
 - A favorite's limit holds from the moment that a file becomes one, even if that costs space.
 - Saving a design again under the same name is refused unless the bytes are the same.
-- `add` may miss the best base, so rule 7 is about the base that's chosen. It measures the four files
+- `add` may miss the best base, so rule 7 is about the base that's chosen. It passes over any file of
+  more than four times the size, even one that this was cut from. Of the rest, it measures the four
   whose samples are most alike. If there are fewer, it looks at the four whole copies nearest in size
   too, and measures those whose shared ends come to 4 KB, or half of the smaller file.
 - A restored backup that leaves no newer pack counts as current. Changes go on from its catalog and its

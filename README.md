@@ -35,6 +35,10 @@ the files into one new sealed pack, so run it after many changes: it can save se
 It searches for small trees, and may not find the smallest. The exit code is 1 for a refusal, damage
 or a failed read or write, 2 for a wrong command line, and 141 if the output's reader has left.
 
+**A file is never based on one that's more than four times its size,** so a small part doesn't cost a
+read of a large model. The rule is for each step, so two steps can reach a file of 16 times the size.
+Earlier releases had no such rule. A repack brings their stores under it, even if that takes more bytes.
+
 `add` and `save` are refused, name the file and change nothing if **a file's size or modification time
 changes while it's read**. Run them again once it's finished. That misses an edit that changes neither,
 and may then store a mix of old and new bytes: one within a tick of the disk's clock after the last
@@ -121,6 +125,7 @@ library to do what it says. They leave two gaps:
 - Every file leads through its bases to a whole copy, within the steps that it's allowed. So deleting
   a file never strands another.
 - Every stored difference is smaller than its file.
+- Every difference that this release writes has a base of at most four times its file's size.
 
 **Files.** Every command keeps every file and both limits on steps, and adds no file, except that:
 - `add` stores what it read from each file that you named, and `save` stores its new versions. That
@@ -188,7 +193,8 @@ library to do what it says. They leave two gaps:
 - That each command is handed the names and options that you typed, such as `--replace` and `init`'s
   limits, and that `add` stores a file under the right name.
 - That sampling finds the relatives, that differences and trees are small, that repacking under the
-  same limits never stores the files in more bytes, and that the report's figures are right.
+  same limits never stores the files in more bytes unless a base is too large for its file, and that the
+  report's figures are right. test/parts.py runs 1,000 small parts beside a large model.
 
 ## The code
 In src/, `sketch` samples files, `differ` and `delta` make and apply differences, and `plan` chooses

@@ -18,6 +18,10 @@ pub fn Limits.allowed_steps(self, is_favorite: Bool) -> Size {
   if is_favorite { min(@steps, @favorite_steps) } else { @steps }
 }
 
+// A file's base is rebuilt each time that the file is, so it mustn't be much larger. Earlier
+// releases had no such limit.
+pub fn is_oversized(base_size: Size, file_size: Size) -> Bool { base_size > 4 * file_size }
+
 // What's known about a file, however it's stored.
 pub data Design { size: Size, digest: Digest, sketch: Sketch, is_favorite: Bool }
 
@@ -248,8 +252,7 @@ pub spec fn Catalog.allows_depth(self, name: Str, design: Design, depth: Int) ->
     }
 }
 
-// Whether a file may be stored in this many bytes, whole or as a difference from this base. Getting
-// it back then takes rebuilding the base, so that's at most four times its size.
+// Whether a file may be stored in this many bytes, whole or as a difference from this base.
 pub spec fn Catalog.allows(self, name: Str, design: Design, base: Text?, size: Int) -> Bool {
   match base {
     none => size == design.size and @allows_depth(name, design, 0)

@@ -2,7 +2,7 @@
 import cores
 import io
 import sha256
-import ./catalog { Catalog, Design, Digest, Entry, Extent, is_orphan }
+import ./catalog { Catalog, Design, Digest, Entry, Extent, is_orphan, is_oversized }
 import ./differ { Differ, max_edit_overhead }
 import ./history { forgets_just, renames_just }
 import ./pack
@@ -204,7 +204,9 @@ fn place(
 
   // An earlier version is always tried as the base, if the limits allow it.
   claim if succeeds and previous is some(base) and not leaving.has(base) {
-    if (old store.catalog.files).get(base) is some(entry) and entry.depth < max_depth {
+    if (old store.catalog.files).get(base) is some(entry)
+        and entry.depth < max_depth
+        and entry.design.size <= 4 * design.size {
       any smallest_difference(_, tried, _, _) returned _ { tried.has(base) }
     }
   }
@@ -214,7 +216,9 @@ fn place(
   }
 
   var candidates = candidate_bases(store, design.sketch, contents, max_depth, leaving)
-  if previous is some(base) and store.entry(base).depth < max_depth and not leaving.has(base) {
+  if previous is some(base)
+      and may_be_base(store.entry(base), contents.size, max_depth)
+      and not leaving.has(base) {
     candidates.push_unique(base)
   }
 
@@ -264,6 +268,11 @@ fn smallest_difference(
   best
 }
 
+// Whether the limits let a file of this size be based on this entry.
+fn may_be_base(entry: Entry, size: Size, max_depth: Size) -> Bool {
+  entry.depth < max_depth and not is_oversized(entry.design.size, size)
+}
+
 fn candidate_bases(
   store: Store,
   sketch: Sketch,
@@ -274,13 +283,14 @@ fn candidate_bases(
   claim if succeeds {
     every name in result {
       store.catalog.files.get(name) is some(entry)
-        and entry.depth < max_depth
+        and may_be_base(entry, contents.size, max_depth)
         and not leaving.has(name)
     }
   }
 
   files = store.catalog.files
-  names = files.keys().filter(name => files[name].depth < max_depth and not leaving.has(name))
+  names = files.keys()
+    .filter(name => may_be_base(files[name], contents.size, max_depth) and not leaving.has(name))
   relatives = sketch.relatives(names.map(name => files[name].design.sketch))
   sampled = relatives.first_items(candidate_count).map(position => names[position])
   if sampled.size == candidate_count { return sampled }

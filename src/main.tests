@@ -1582,3 +1582,29 @@ test "a small part comes back without the large model beside it, whatever that's
     expect not shape().contains("<{large}")
   })
 }
+
+test "a file is based on one of four times its size, but no larger, even its latest version"
+    with scenarios {
+  (size, expected) = each((600, "a@1 a@2<a@1"), (599, "a@1 a@2"))
+  with_store(() => {
+    for contents in [bottle(1), copy bottle(1)[..size]] {
+      write_file("work/a", contents)
+      _ = saved()
+    }
+
+    expect shape() == expected
+  })
+}
+
+test "large files don't crowd out a small one's own relative" with scenarios {
+  with_store(() => {
+    for number in 0..6 {
+      write_file("work/{number}", concat(List.filled(5 + number, bottle(1))))
+    }
+
+    write_file("work/b", bottle(1, cap: 1))
+    write_file("work/c", bottle(1))
+    _ = saved()
+    expect shape().ends_with("b@1 c@1<b@1")
+  })
+}

@@ -1,6 +1,6 @@
 // Arranges all of a store's files afresh, and writes them into one new pack.
 import cores
-import ./catalog { Catalog, Limits }
+import ./catalog { Catalog, Limits, is_oversized }
 import ./differ { Differ }
 import ./pack
 import ./plan { Choice, Placement }
@@ -42,18 +42,18 @@ fn names_by_rank(catalog: Catalog) -> List<Text> {
   })
 }
 
-// Returns the files to try as bases for one of them, given all of their sketches in order of rank.
+// Returns the files to try as bases for one of them, given all their sketches and sizes by rank.
 //
 // Near relatives alone would run out of steps along a line of drafts. So going outward, this also
 // takes each relative that outranks all the nearer ones. That's about log n of them, at all
 // distances, and neighbors agree on them, so they make good hubs.
-fn candidate_bases(sketches: [Sketch], file: Size) -> List<Size> {
-  proved require file < sketches.size
+fn candidate_bases(sketches: [Sketch], sizes: [Size], file: Size) -> List<Size> {
+  proved require file < sketches.size, sizes.size == sketches.size
   claim every base in result { base < sketches.size }
 
   var candidates = List<Size>(), best_rank = sketches.size
   for other in sketches[file].relatives(sketches) {
-    if other == file { continue }
+    if other == file or is_oversized(sizes[other], sizes[file]) { continue }
     if candidates.size < nearest_count or other < best_rank { candidates.push(other) }
     best_rank = min(best_rank, other)
   }
@@ -73,14 +73,15 @@ fn choose_trials(catalog: Catalog, names: [Text]) -> List<Trial> {
   claim every trial in result { trial.is_among(names) }
 
   sketches = names.map(name => catalog.files[name].design.sketch)
+  sizes = names.map(name => catalog.files[name].design.size)
   var trials = List.filled_by(names.size, base => Trial { base })
   for file, name in names {
-    for base in candidate_bases(sketches, file) { trials[base].targets.push(file) }
+    for base in candidate_bases(sketches, sizes, file) { trials[base].targets.push(file) }
 
     // With its current base among the choices, the plan can always do as well as the last one.
     if catalog.files[name].base is some(current) {
       base = names.find(current) else never
-      trials[base].targets.push_unique(file)
+      if not is_oversized(sizes[base], sizes[file]) { trials[base].targets.push_unique(file) }
     }
   }
 
@@ -233,8 +234,11 @@ fn payload(store: Store, link: Link) -> Payload {
   contents = store.get(link.name)
   if link.base is some(base) {
     // The plan measured this difference on an earlier read, but it's this one that's stored.
-    difference = Differ(store.get(base)).difference(contents)
-    if difference.size < contents.size { return Payload { base, bytes: difference } }
+    base_contents = store.get(base)
+    difference = Differ(base_contents).difference(contents)
+    if difference.size < contents.size and not is_oversized(base_contents.size, contents.size) {
+      return Payload { base, bytes: difference }
+    }
   }
 
   Payload { base: none, bytes: contents }
@@ -246,6 +250,10 @@ spec fn Payload.is_for(self, link: Link, catalog: Catalog) -> Bool {
     and if @base is none {
       @bytes.size == design.size
     } else {
-      @base == link.base and @bytes.size < design.size
+      @base == link.base
+        and @bytes.size < design.size
+        and @base is some(name)
+        and catalog.design_of(name) is some(base)
+        and base.size <= 4 * design.size
     }
 }

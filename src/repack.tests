@@ -9,7 +9,7 @@ test "along a line of drafts, each file has a few candidates, and all can reach 
 
   var total = 0
   for file in 1..sketches.size {
-    candidates = candidate_bases(sketches, file)
+    candidates = candidate_bases(sketches, List.filled(sketches.size, 6000), file)
     expect candidates.has(0) and not candidates.has(file)
     total += candidates.size
   }
