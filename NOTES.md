@@ -67,8 +67,9 @@
   counts as older. The refusal names all the newer packs, and keeps them, the drafts and the staged files.
 - An old pack that no file uses any more is kept while the store is damaged, unless this change freed it.
 - A store whose catalog is read-only can't be changed.
-- A repack needs room for the new pack beside the old ones. It makes every difference again, so the
-  first repack of an earlier release's store may come out larger.
+- A repack needs room for the new pack beside the old ones, and for another copy of each file whose base
+  is too large. It makes every difference again, so the first repack of an earlier release's store may
+  come out larger.
 - The catalog takes about 2 KB for each file, and 35 bytes for each pack that was ever written, so a
   store of tiny files reports a negative saving.
 - Adding a damaged file again mends it. A damaged file is never chosen as a base.

@@ -121,6 +121,20 @@ pub fn is_orphan(name: Str, entry: Entry, removed: Set<Text>) -> Bool {
   not removed.has(name) and entry.base is some(base) and removed.has(base)
 }
 
+// Returns each base that's too large for some of its dependents, shallowest first, with those
+// files.
+pub fn Catalog.oversized_bases(self) -> Map<Text, List<Text>> {
+  var found = Map<Text, List<Text>>()
+  for name in @names_by_depth() {
+    entry = @files[name]
+    if entry.base is some(base) and is_oversized(@files[base].design.size, entry.design.size) {
+      found.get_or_insert(base, []).push(name)
+    }
+  }
+
+  found
+}
+
 pub fn Catalog.remove(edit self, removed: Set<Text>) {
   proved require every name, entry in @files { not is_orphan(name, entry, removed) }
   proved require every name in removed { not @history.holds(name) }

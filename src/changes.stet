@@ -171,6 +171,24 @@ pub fn set_favorite(edit store: Store, name: Str, is_favorite: Bool) {
   }
 }
 
+// Stores in another way each file that an earlier release based on a much larger one, which is only
+// rebuilt once for all of them.
+pub fn leave_oversized_bases(edit store: Store) {
+  claim every name: Text {
+    store.catalog.design_of(name) == (old store.catalog).design_of(name)
+  }
+
+  claim if succeeds { pack.write never failed }
+
+  for base, names in store.catalog.oversized_bases() {
+    base_contents = store.get(base)
+    for name in names {
+      entry = store.entry(name)
+      place(edit store, name, entry.design, store.get_from_base(name, base_contents), entry.depth)
+    }
+  }
+}
+
 // Whether the named files have been given this mark, and no design has changed in any other way.
 pub spec fn marks_just(names: [Text], is_favorite: Bool, before: Catalog, after: Catalog) -> Bool {
   every name: Text {

@@ -5,8 +5,11 @@ import server/scenarios {
   write_file,
 }
 import sim
+import ./catalog { Design, Entry }
+import ./differ { Differ }
 import ./history { Snapshot }
 import ./samples { bottle, noise, stl, voxel_bottle }
+import ./sketch { Sketch }
 
 // Runs a command on the store, which has to succeed without a warning. Returns what it printed.
 fn ok(command: Str) -> Text {
@@ -1606,5 +1609,72 @@ test "large files don't crowd out a small one's own relative" with scenarios {
     write_file("work/c", bottle(1))
     _ = saved()
     expect shape().ends_with("b@1 c@1<b@1")
+  })
+}
+
+// Stores a file against any base at all, as earlier releases might have.
+fn add_against(base: Str, name: Str, contents: List<u8>) {
+  write_file(name, contents)
+  main_host().run_function(() => store.change(store.open("store"), (edit opened) => {
+    difference = Differ(opened.get(base)).difference(contents)
+    digest = sha256.sha256(contents)
+    design = Design { size: contents.size, digest, sketch: Sketch(contents), is_favorite: false }
+    opened.write_pack((edit writer, edit catalog) => {
+      extent = writer.append(difference)
+      catalog.put(name, Entry { design, base, extent, depth: catalog.depth_below(base) })
+    })
+  }))
+}
+
+// Starts with a part that's based on a large model, and a smaller one below a variant of that.
+fn with_oversized_bases(scene: fn()) {
+  with_store(() => {
+    write_file("large", stl(0, 10_000))
+    _ = ok("add large")
+    add_against("large", "part", stl(1, 1000))
+    add_against("part", "variant", stl(1, 1000) + noise(2, 10))
+    add_against("variant", "pin", stl(3, 20))
+    scene()
+  })
+}
+
+test "an earlier release's store with oversized bases is read as it is, and a repack cures it"
+    with scenarios {
+  with_oversized_bases(() => {
+    for step in ["verify", "favorite part", "rename pin old-pin", "rename old-pin pin"] {
+      _ = ok(step)
+    }
+
+    expect shape() == "large part<large pin<variant variant<part"
+    _ = ok("repack")
+    expect not shape().contains("<large") and not shape().contains("pin<")
+    expect store_files().size == 2 and ok("report").contains("part *")
+    for name in ["large", "part", "variant", "pin"] { expect retrieved(name) == contents_of(name) }
+  })
+}
+
+test "a cure that meets damage changes nothing" with scenarios {
+  (number, name) = each((1, "large"), (2, "part"), (4, "pin"))
+  with_oversized_bases(() => {
+    flip_byte("store/{pack.file_name(number)}", 30)
+    before = files_in("store")
+    expect_refusal("store repack", "\"{name}\" is damaged")
+    expect files_in("store") == before
+  })
+}
+
+test "whatever fails, a cure happens whole or not at all" with scenarios {
+  set_time_limit(300s)
+  with_oversized_bases(() => check_all_or_nothing("store repack", reads: [
+    "store report", "store verify",
+  ]))
+}
+
+test "a cure doesn't read the large model again for each part" with scenarios {
+  with_store(() => {
+    write_file("large", stl(0, 1_000_000))
+    _ = ok("add large")
+    for part in 1..=100 { add_against("large", "part{part}", stl(part, 100)) }
+    expect sim.bytes_allocated(() => { _ = ok("repack") }) < 100 * 1_000_000
   })
 }

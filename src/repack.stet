@@ -1,6 +1,7 @@
 // Arranges all of a store's files afresh, and writes them into one new pack.
 import cores
 import ./catalog { Catalog, Limits, is_oversized }
+import ./changes
 import ./differ { Differ }
 import ./pack
 import ./plan { Choice, Placement }
@@ -19,6 +20,7 @@ pub fn repack(edit store: Store, limits: Limits) {
   claim if succeeds { store.catalog.limits == limits }
   claim identical(store.catalog.history, old store.catalog.history)
 
+  changes.leave_oversized_bases(edit store)  // What follows gets each file many times.
   names = names_by_rank(store.catalog)
   placements = plan.arrange(measure(store, names, limits))
   links = links_in_order(names, placements)
@@ -81,7 +83,7 @@ fn choose_trials(catalog: Catalog, names: [Text]) -> List<Trial> {
     // With its current base among the choices, the plan can always do as well as the last one.
     if catalog.files[name].base is some(current) {
       base = names.find(current) else never
-      if not is_oversized(sizes[base], sizes[file]) { trials[base].targets.push_unique(file) }
+      trials[base].targets.push_unique(file)
     }
   }
 

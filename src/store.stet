@@ -415,6 +415,20 @@ pub fn Store.get(self, name: Str) -> List<u8> {
   contents
 }
 
+// Like `get`, for a difference whose base has already been rebuilt.
+pub fn Store.get_from_base(self, name: Str, base_contents: [u8]) -> List<u8> {
+  claim if succeeds {
+    @catalog.files.get(name) is some(entry) and entry.design.describes(result)
+  }
+
+  entry = @entry(name)
+  difference = pack.read(@folder, entry.extent) else fail Problem.damaged_file(name)
+  contents =
+    delta.apply(base_contents, difference, entry.design.size) else fail Problem.damaged_file(name)
+  if sha256.sha256(contents) != entry.design.digest { fail Problem.damaged_file(name) }
+  contents
+}
+
 pub fn Store.get_if_intact(self, name: Str) -> List<u8>? {
   @get(name) catch Problem(:damaged_file(_)) { return none }
 }
