@@ -414,7 +414,9 @@ fn refuse_paths_in_store(store_path: Path, command: Command) {
 }
 
 fn run(path: Path, command: Command) {
+  // A command stays with the one folder that it opens, and only `init` makes one.
   claim io.Folder.open_to_edit.calls.size <= 1
+  claim command is :init(_) or io.make_folders never called
 
   if command is :init(_) { io.make_folders(path) }
   folder = store.open(path)

@@ -128,6 +128,15 @@ test "a store whose catalog is read-only can be read, but not changed" with scen
   })
 }
 
+test "a store in a read-only folder can still be read" with scenarios {
+  with_store(() => {
+    _ = ok("add round")
+    main_host().run_function(() => file_details.chmod("store", 0o555))
+    for command in ["report", "verify", "log"] { _ = ok(command) }
+    expect retrieved("round") == contents_of("round")
+  })
+}
+
 test "damage is reported, and no wrong bytes come back" with scenarios {
   with_store(() => {
     _ = ok("add round")
