@@ -1,5 +1,10 @@
 # Notes
 
+## Open questions
+- **Should `get -o` or `checkout` refuse an output that's inside some other store?** Rule 14 is taken to
+  be about stores that are moved. So an output goes where you name it, unless that's in the command's own
+  store, and `get round.obj -o laptop/catalog` would replace the laptop's catalog.
+
 ## Rules that must always hold
 1. Every file comes back byte for byte. If the disk has damaged it, I'm told, and get no wrong bytes.
 2. No file takes more steps to get back than I allow, and a favorite no more than favorites may.

@@ -150,7 +150,7 @@ library to do what it says. They leave two gaps:
 **The disk**
 - A command opens one folder to change, and writes and deletes only through that, apart from making
   `init`'s folder and the output that you name for `get` or `checkout`. That this leaves alone a store
-  that's moved into place is only tested, by moving one in before each file operation of each command.
+  that's moved into place is only tested, by moving one in between the file operations of each command.
 - A change only succeeds if no pack failed to be written, and the new catalog was synced and put in
   place. That catalog reads back as it was saved, and records the seal of each new pack.
 - A new pack is only written after its name was found to be free.
@@ -199,5 +199,5 @@ library to do what it says. They leave two gaps:
 ## The code
 In src/, `sketch` samples files, `differ` and `delta` make and apply differences, and `plan` chooses
 the trees. `catalog` holds the rules, `history` the snapshots, and `pack` and `store` the files on disk.
-`working` lists a folder to save, and `new_folder` makes one for a checkout. `changes`, `snapshots`,
-`repack` and `report` do the commands that `main` reads.
+`working` finds and reads the files to store, and `new_folder` makes a folder for a checkout. `changes`,
+`snapshots`, `repack` and `report` do the commands that `main` reads.

@@ -1,4 +1,5 @@
 # Reviews
+Bugs 1, 2 and 4 have since been mended, as have the first review's first two points for the owner.
 
 ## 2027-01-08, of 5c02009
 I found three bugs, and none in the rules for renaming.
