@@ -6,58 +6,18 @@ import server/scenarios {
 }
 import sim
 import ./catalog { Design, Entry }
+import ./commands/helpers {
+  Files, change_directly, chmod, contents_of, delete, expect_refusal, files_in, flip_byte, logged,
+  make_folders, make_link, move, names_in, ok, retrieved, save_work, shape, stored_entries,
+  with_small_family, with_store, with_three_snapshots, with_two_snapshots, write_files,
+}
 import ./differ { Differ }
 import ./history { Snapshot }
 import ./samples { bottle, noise, stl, voxel_bottle }
 import ./sketch { Sketch }
 
-// Runs a command on the store, which has to succeed without a warning. Returns what it printed.
-fn ok(command: Str) -> Text {
-  outcome = run_command("store {command}")
-  expect (outcome.exit_code, outcome.stderr) == (0, "")
-  outcome.stdout
-}
-
-fn expect_refusal(command: Str, message: Str) {
-  expect run_command(command) == CommandResult { exit_code: 1, stderr: "bottles: {message}\n" }
-}
-
-fn retrieved(name: Str) -> List<u8>? {
-  _ = ok("get {name} -o out")
-  read_file_bytes("out")
-}
-
-// Starts with an empty store. Each of round, capped and sloped is nearest to the one before it.
-fn with_store(options: Str = "", scene: fn()) {
-  scenarios.run(main, autostart: false, () => {
-    write_file("round", bottle(1))
-    write_file("capped", bottle(1, cap: 1))
-    write_file("sloped", bottle(1, shoulder: 1, cap: 1))
-    write_file("square", bottle(2))
-    _ = ok("init {options}")
-    scene()
-  })
-}
-
-fn contents_of(path: Str) -> List<u8> { read_file_bytes(path) else panic("the file is missing") }
-
-fn flip_byte(path: Str, at: Size) {
-  var contents = contents_of(path)
-  contents[at] ^= 1
-  write_file(path, contents)
-}
-
-// Describes the trees by name, as in "a b<a", where a is whole and b is based on it.
-fn shape() -> Text {
-  files = main_host()
-    .run_function(() => store.inspect(store.open("store"), opened => opened.catalog.files))
-  files
-    .map((name, entry) => if entry.base is some(base) { "{name}<{base}" } else { name })
-    .sorted()
-    .join(" ")
-}
-
-fn store_files() -> List<Text> { main_host().run_function(() => io.list_names("store")) }
+// Starts a machine that has the program and an empty disk.
+pub fn with_machine(scene: fn()) { scenarios.run(main, autostart: false, scene) }
 
 test "a file comes back under its own name or a chosen one" with scenarios {
   with_store(() => {
@@ -105,7 +65,7 @@ test "a link can't lead the output into the store, even to a name that's free" w
   with_store(() => {
     _ = ok("add round")
     target: Path = if is_free { "store/000002.pack" } else { "store/catalog" }
-    main_host().run_function(() => file_details.make_symlink(target, "link"))
+    make_link("link", to: target)
     expect_refusal("store get round -o link", "the output can't go in the store's own folder")
   })
 }
@@ -113,7 +73,7 @@ test "a link can't lead the output into the store, even to a name that's free" w
 test "the output can go through a link that leads elsewhere" with scenarios {
   with_store(() => {
     _ = ok("add round")
-    main_host().run_function(() => file_details.make_symlink("restored", "link"))
+    make_link("link", to: "restored")
     _ = ok("get round -o link")
     expect contents_of("restored") == contents_of("round")
   })
@@ -122,7 +82,7 @@ test "the output can go through a link that leads elsewhere" with scenarios {
 test "a store whose catalog is read-only can be read, but not changed" with scenarios {
   with_store(() => {
     _ = ok("add round")
-    main_host().run_function(() => file_details.chmod("store/catalog", 0o444))
+    chmod("store/catalog", 0o444)
     expect_refusal("store remove round", `"store/catalog": access is denied`)
     expect retrieved("round") == contents_of("round")
   })
@@ -131,7 +91,7 @@ test "a store whose catalog is read-only can be read, but not changed" with scen
 test "a store in a read-only folder can still be read" with scenarios {
   with_store(() => {
     _ = ok("add round")
-    main_host().run_function(() => file_details.chmod("store", 0o555))
+    chmod("store", 0o555)
     for command in ["report", "verify", "log"] { _ = ok(command) }
     expect retrieved("round") == contents_of("round")
   })
@@ -156,11 +116,7 @@ test "a variant is stored against its nearest relative, and a stranger is kept w
   })
 }
 
-fn stored_size(name: Str) -> Size {
-  main_host().run_function(
-    () => store.inspect(store.open("store"), opened => opened.entry(name).extent.size)
-  )
-}
+fn stored_size(name: Str) -> Size { stored_entries()[name].extent.size }
 
 test "three bytes more or fewer in a voxel bottle cost little" with scenarios {
   base = voxel_bottle()
@@ -270,7 +226,7 @@ test "a repack finds better trees, and leaves one new pack" with scenarios {
     expect shape() == "capped<round round sloped<round square"
     expect ok("repack") == "The files took 5,315 bytes, and now take 5,216.\n"
     expect shape() == "capped round<capped sloped<capped square"
-    expect store_files() == ["000005.pack", "catalog", "notes.pack"]
+    expect names_in("store") == ["000005.pack", "catalog", "notes.pack"]
   })
 }
 
@@ -291,7 +247,7 @@ test "a repack that meets damage changes nothing" with scenarios {
     _ = ok("add round square")
     flip_byte("store/000002.pack", 50)
     expect_refusal("store repack", `"square" is damaged`)
-    expect store_files() == ["000001.pack", "000002.pack", "catalog"]
+    expect names_in("store") == ["000001.pack", "000002.pack", "catalog"]
   })
 }
 
@@ -360,12 +316,12 @@ test "under an older catalog every change is refused, and no pack is lost" with 
     older = contents_of("store/catalog")
     _ = ok(later)
     newer = contents_of("store/catalog")
-    files = store_files()
+    files = names_in("store")
 
     write_file("store/catalog", older)
     expect_refusal("store {command}", stale_message("000003.pack"))
     expect_refusal("store verify", stale_message("000003.pack"))
-    expect store_files() == files and contents_of("store/catalog") == older
+    expect names_in("store") == files and contents_of("store/catalog") == older
 
     write_file("store/catalog", newer)
     _ = ok("verify")
@@ -390,7 +346,7 @@ test "an older catalog can be used again once the newer packs are moved away" wi
     _ = ok("add square")
     write_file("store/catalog", older)
     expect retrieved("round") == contents_of("round")
-    main_host().run_function(() => io.rename("store/000002.pack", "000002.pack"))
+    move("store/000002.pack", "000002.pack")
     _ = ok("add capped")
     expect shape() == "capped<round round"
   })
@@ -412,7 +368,7 @@ test "a draft only makes leftovers of the packs that its own change wrote" with 
 
     write_file("store/catalog", newer)
     _ = ok("favorite round")
-    expect store_files() == ["000001.pack", "catalog"]
+    expect names_in("store") == ["000001.pack", "catalog"]
   })
 }
 
@@ -427,27 +383,15 @@ test "an earlier release's draft shows nothing about a newer pack, which is kept
     write_file("store/catalog", older)
     expect_refusal("store verify", stale_message("000002.pack"))
     expect_refusal("store add capped", stale_message("000002.pack"))
-    expect store_files() == ["000001.pack", "000002.pack", "catalog", "catalog.draft-2"]
+    expect names_in("store") == ["000001.pack", "000002.pack", "catalog", "catalog.draft-2"]
   })
 }
-
-// The files in the store's folder, by name.
-type Backup = Map<Text, List<u8>>
 
 // Copies the folder while a change has begun its draft and has no pack yet. The change then ends.
-fn back_up_during_a_change() -> Backup {
-  main_host().run_function(() => {
-    var backup: Backup = Map()
-    store.change(store.open("store"), (edit _) => {
-      backup = Map.of(io.list_names("store"), name => (name, io.read("store/{name}")))
-    })
-
-    backup
-  })
-}
-
-fn copy_over_store(backup: Backup) {
-  for name, contents in backup { write_file("store/{name}", contents) }
+fn back_up_during_a_change() -> Files {
+  var backup: Files = Map()
+  change_directly((edit _) => { backup = files_in("store") })
+  backup
 }
 
 test "a backup with a draft, copied over the store, is refused like any older catalog"
@@ -460,7 +404,7 @@ test "a backup with a draft, copied over the store, is refused like any older ca
     for name in ["square", "capped", "sloped"] { _ = ok("add {name}") }
     latest = contents_of("store/catalog")
 
-    copy_over_store(backup)
+    write_files("store", backup)
     newer = ["000002.pack", "000003.pack", "000004.pack"]
     expect_refusal("store verify", stale_message(newer.join(", ")))
     expect_refusal("store favorite nope", stale_message(newer.join(", ")))
@@ -471,9 +415,7 @@ test "a backup with a draft, copied over the store, is refused like any older ca
         expect retrieved(name) == contents_of(name)
       }
     } else {
-      for name in newer {
-        main_host().run_function(() => io.rename("store/{name}", "./{name}"))
-      }
+      for name in newer { move("store/{name}", "./{name}") }
 
       _ = ok("add capped")
       expect shape() == "capped<round round"
@@ -481,7 +423,8 @@ test "a backup with a draft, copied over the store, is refused like any older ca
 
     _ = ok("verify")
     _ = ok("repack")
-    expect store_files() == [if keeps_latest { "000005.pack" } else { "000003.pack" }, "catalog"]
+    expect names_in("store")
+      == [if keeps_latest { "000005.pack" } else { "000003.pack" }, "catalog"]
   })
 }
 
@@ -489,11 +432,11 @@ test "a killed change's draft doesn't cost the pack that took its number" with s
   with_store(() => {
     _ = ok("add round")
     backup = back_up_during_a_change()
-    copy_over_store(backup)  // The folder is now as a kill would have left it.
+    write_files("store", backup)  // The folder is now as a kill would have left it.
     _ = ok("add square")
     latest = contents_of("store/catalog")
 
-    copy_over_store(backup)
+    write_files("store", backup)
     expect_refusal("store repack", stale_message("000002.pack"))
 
     write_file("store/catalog", latest)
@@ -518,7 +461,7 @@ test "under another copy's catalog every change is refused, and no pack is lost"
 
     write_file("store/catalog", contents_of("laptop/catalog"))
     _ = run_command("store {command}")
-    expect store_files() == ["000001.pack", "000002.pack", "catalog"]
+    expect names_in("store") == ["000001.pack", "000002.pack", "catalog"]
     expect_refusal("store {command}", foreign_message("000002.pack"))
     expect_refusal("store verify", foreign_message("000002.pack"))
 
@@ -539,9 +482,7 @@ test "unused packs stay while the catalog's own don't hold its files" with scena
     // A backup that was cut short has the old pack and the new catalog, but not all the new pack.
     write_file("store/000001.pack", old_pack)
     write_file("store/000002.pack", contents_of("store/000002.pack")[..1000])
-    if is_missing {
-      main_host().run_function(() => io.remove("store/000002.pack"))
-    }
+    if is_missing { delete("store/000002.pack") }
 
     expect_refusal("store favorite nope", `"nope" isn't in the store`)
     _ = ok("favorite round")
@@ -565,9 +506,7 @@ test "a well-sealed pack with other contents gives no wrong bytes, and costs no 
     expect_refusal("store repack", foreign_message("000001.pack, 000002.pack"))
     expect contents_of("store/000002.pack") == round
 
-    for name in ["000001.pack", "000002.pack"] {
-      main_host().run_function(() => io.rename("store/{name}", "./{name}"))
-    }
+    for name in ["000001.pack", "000002.pack"] { move("store/{name}", "./{name}") }
 
     _ = ok("add round")
     _ = ok("verify")
@@ -580,7 +519,7 @@ test "a pack with a damaged seal is still the store's own, and a repack mends it
     flip_byte("store/000001.pack", contents_of("store/000001.pack").size - 1)
     expect run_command("store verify").stdout == "000001.pack is missing, or its seal is broken\n"
     _ = ok("repack")
-    expect store_files() == ["000002.pack", "catalog"]
+    expect names_in("store") == ["000002.pack", "catalog"]
   })
 }
 
@@ -589,7 +528,7 @@ const golden = embed "golden/"
 
 fn with_golden_store(scene: fn()) {
   with_small_family(() => {
-    main_host().run_function(() => io.remove_tree("store"))
+    delete("store")
     for (name, contents) in golden { write_file("store/{name}", contents) }
     scene()
   })
@@ -629,7 +568,7 @@ test "the next change removes a pack that a sound store has no use for" with sce
     _ = ok("repack")
     write_file("store/000001.pack", old_pack)
     _ = ok("favorite round")
-    expect store_files() == ["000002.pack", "catalog"]
+    expect names_in("store") == ["000002.pack", "catalog"]
   })
 }
 
@@ -661,21 +600,6 @@ table Trial | command: Str {
   verify    | "store verify"
 }
 
-// These files are text, so that `get` can print them. Each is based on the one before.
-fn with_small_family(scene: fn()) {
-  with_store(() => {
-    var model = "a round bottle of smoked glass"
-    for name in ["one", "two", "three", "four", "five"] {
-      model += ", with facet number {name} on its shoulder"
-      write_file(name, model)
-    }
-
-    _ = ok("add one two three")
-    expect shape() == "one three<two two<one"
-    scene()
-  })
-}
-
 const reads: List<Text> = ["store report", "store verify", "store get three"]
 
 test "whatever fails, a command happens whole or not at all" with scenarios {
@@ -685,9 +609,7 @@ test "whatever fails, a command happens whole or not at all" with scenarios {
 }
 
 test "whatever fails, a store is made whole or can be made again" with scenarios {
-  scenarios.run(main, autostart: false, () => {
-    check_all_or_nothing("store init", reads: ["store report"])
-  })
+  with_machine(() => { check_all_or_nothing("store init", reads: ["store report"]) })
 }
 
 test "two commands at once act as if one ran after the other" (first: Trial, second: Trial)
@@ -696,25 +618,20 @@ test "two commands at once act as if one ran after the other" (first: Trial, sec
   with_small_family(() => check_concurrent(first.command, second.command, reads: reads))
 }
 
-// Saves the folder `work`, and returns what that printed, without its line ending.
-fn saved() -> Text { ok("save work").trim_end() }
-
-fn delete(path: Path) { main_host().run_function(() => io.remove_tree(path)) }
-
 test "a save stores what's new or changed, and shares the rest with any snapshot" with scenarios {
   with_store(() => {
     for path in ["round", "caps/round", ".views"] { write_file("work/{path}", bottle(1)) }
-    expect saved() == "Snapshot 1: 3 new, 0 changed, 0 gone, 0 unchanged"
-    expect saved() == "Snapshot 2: 0 new, 0 changed, 0 gone, 3 unchanged"
+    expect save_work() == "Snapshot 1: 3 new, 0 changed, 0 gone, 0 unchanged"
+    expect save_work() == "Snapshot 2: 0 new, 0 changed, 0 gone, 3 unchanged"
 
     write_file("work/round", bottle(2))
     delete("work/caps")
-    expect saved() == "Snapshot 3: 0 new, 1 changed, 1 gone, 1 unchanged"
+    expect save_work() == "Snapshot 3: 0 new, 1 changed, 1 gone, 1 unchanged"
 
-    packs = store_files()
+    packs = names_in("store")
     for path in ["round", "caps/round"] { write_file("work/{path}", bottle(1)) }
-    expect saved() == "Snapshot 4: 1 new, 1 changed, 0 gone, 1 unchanged"
-    expect store_files() == packs
+    expect save_work() == "Snapshot 4: 1 new, 1 changed, 0 gone, 1 unchanged"
+    expect names_in("store") == packs
     expect shape() == ".views@1 caps/round@1<.views@1 round@1<.views@1 round@3"
     expect retrieved("caps/round@1") == bottle(1) and retrieved("round@3") == bottle(2)
     expect_refusal(
@@ -727,20 +644,20 @@ test "a save stores what's new or changed, and shares the rest with any snapshot
 test "a save mends a damaged version that it shares" with scenarios {
   with_store(() => {
     write_file("work/round", bottle(1))
-    _ = saved()
+    _ = save_work()
     flip_byte("store/000001.pack", 100)
-    expect saved() == "Snapshot 2: 0 new, 0 changed, 0 gone, 1 unchanged"
+    expect save_work() == "Snapshot 2: 0 new, 0 changed, 0 gone, 1 unchanged"
     expect ok("verify") == "Every pack and file is intact.\n" and shape() == "round@1"
   })
 }
 
 test "a store below the saved folder is left out, however it's named" with scenarios {
   name = each("work/old/shelf", "./work/old/../old/shelf/", "link")
-  scenarios.run(main, autostart: false, () => {
+  with_machine(() => {
     write_file("work/old/shelf.obj", "a shelf")
     write_file("work/shelf/catalog", "a price list")
     expect run_command("work/old/shelf init").exit_code == 0
-    main_host().run_function(() => file_details.make_symlink("work/old/shelf", "link"))
+    make_link("link", to: "work/old/shelf")
     expect run_command("{name} save work").stdout
       == "Snapshot 1: 2 new, 0 changed, 0 gone, 0 unchanged\n"
   })
@@ -755,18 +672,16 @@ table Obstacle  | message: Str {
 }
 
 fn Obstacle.make(self) {
-  main_host().run_function(() => {
-    io.make_folders("work/z")
-    match self {
-      :link => file_details.make_symlink("round", "work/z/z")
-      :pipe => file_details.make_pipe("work/z/z", 0o600)
-      :closed_file => io.save("work/z/z", "a secret")
-      :closed_folder => io.make_folders("work/z/z")
-      :bad_name => io.save("work/z/{system.decode_file_name([0xff])}", "a cap")
-    }
+  make_folders("work/z")
+  match self {
+    :link => make_link("work/z/z", to: "round")
+    :pipe => main_host().run_function(() => file_details.make_pipe("work/z/z", 0o600))
+    :closed_file => write_file("work/z/z", "a secret")
+    :closed_folder => make_folders("work/z/z")
+    :bad_name => write_file("work/z/{system.decode_file_name([0xff])}", "a cap")
+  }
 
-    if self is :closed_file | :closed_folder { file_details.chmod("work/z/z", 0) }
-  })
+  if self is :closed_file | :closed_folder { chmod("work/z/z", 0) }
 }
 
 test "a save is refused whole for what it can't record, and uses no number" with scenarios {
@@ -775,10 +690,10 @@ test "a save is refused whole for what it can't record, and uses no number" with
     write_file("work/round", bottle(1))
     obstacle.make()
     expect_refusal("store save work", obstacle.message)
-    expect store_files() == ["catalog"]
+    expect names_in("store") == ["catalog"]
 
-    main_host().run_function(() => io.rename("work/z", "z"))
-    expect saved() == "Snapshot 1: 1 new, 0 changed, 0 gone, 0 unchanged"
+    move("work/z", "z")
+    expect save_work() == "Snapshot 1: 1 new, 0 changed, 0 gone, 0 unchanged"
   })
 }
 
@@ -797,7 +712,7 @@ test "a version never takes the name of an added file, even one with its bytes" 
 test "the store, a missing folder and a file can't be saved" with scenarios {
   with_store(() => {
     write_file("store/notes/todo", "a taller cap")
-    main_host().run_function(() => file_details.make_symlink("store", "link"))
+    make_link("link", to: "store")
     for folder in ["store", "store/notes", "link", "link/notes/"] {
       expect_refusal(
         "store save {folder}",
@@ -829,9 +744,9 @@ test "a changed file is measured against its latest version, which sampling woul
     with scenarios {
   with_store("--max-steps 9", () => {
     for number in 0..5 { write_file("work/{number}", lookalike(number)) }
-    _ = saved()
+    _ = save_work()
     write_file("work/4", lookalike(4)[1..])
-    _ = saved()
+    _ = save_work()
     expect shape().ends_with("4@2<4@1")
 
     // The search alone stops at the first four.
@@ -845,26 +760,18 @@ test "a changed file's latest version is passed over if it's too deep" with scen
   with_store("--max-steps 1", () => {
     for name in ["round", "capped", "sloped"] {
       write_file("work/a", contents_of(name))
-      _ = saved()
+      _ = save_work()
     }
 
     expect shape() == "a@1 a@2<a@1 a@3<a@1"
   })
 }
 
-// Returns the log without its times.
-fn logged() -> List<Text> {
-  ok("log").lines().map(line => {
-    [number, _, count, note] = line.split('\t').list() else panic("a line has four fields")
-    "{number} {count} {note}".trim_end()
-  })
-}
-
 test "log shows each snapshot, and list its versions" with scenarios {
   with_store(() => {
     expect ok("log") == ""
-    main_host().run_function(() => io.make_folders("work/empty"))
-    expect saved() == "Snapshot 1: 0 new, 0 changed, 0 gone, 0 unchanged"
+    make_folders("work/empty")
+    expect save_work() == "Snapshot 1: 0 new, 0 changed, 0 gone, 0 unchanged"
     write_file("work/round", bottle(1))
     _ = ok("save work --note 'a first try'")
     write_file("work/caps/gold", bottle(2))
@@ -877,17 +784,6 @@ test "log shows each snapshot, and list its versions" with scenarios {
     }
   })
 }
-
-// Returns every file below a folder, by its path.
-fn files_in(folder: Path) -> Map<Text, List<u8>> {
-  main_host().run_function(() => {
-    top = io.Folder.open_to_read(folder)
-    files = top.walk(enter: _ => true).filter(entry => entry.stat.kind is not :folder)
-    Map.of(files, entry => (entry.name, top.read(entry.name)))
-  })
-}
-
-fn names_in(folder: Path) -> List<Text> { main_host().run_function(() => io.list_names(folder)) }
 
 test "a checkout has exactly the files that were saved, whatever their names" with scenarios {
   paths: List<Text> = [
@@ -907,11 +803,11 @@ test "a checkout has exactly the files that were saved, whatever their names" wi
     for path in paths { write_file("work/{system.decode_file_name(path)}", path) }
     write_file("work/empty", "")
     first = files_in("work")
-    _ = saved()
+    _ = save_work()
     write_file("work/round", bottle(1))
     delete("work/caps")
     write_file("work/caps", "now a file")
-    _ = saved()
+    _ = save_work()
     _ = ok("repack")
 
     expect ok("checkout 1 monday") == "" and ok("checkout 2 tuesday/") == ""
@@ -922,8 +818,8 @@ test "a checkout has exactly the files that were saved, whatever their names" wi
 
 test "an empty snapshot checks out as an empty folder" with scenarios {
   with_store(() => {
-    main_host().run_function(() => io.make_folders("work/empty"))
-    _ = saved()
+    make_folders("work/empty")
+    _ = save_work()
     _ = ok("checkout 1 monday")
     expect names_in("monday").is_empty()
   })
@@ -933,15 +829,13 @@ test "a refused checkout leaves nothing behind" with scenarios {
   with_store(() => {
     write_file("work/cap", bottle(1))
     write_file("work/round", bottle(2))
-    _ = saved()
+    _ = save_work()
     flip_byte("store/000002.pack", 100)
-    main_host().run_function(() => {
-      io.make_folders("empty")
-      file_details.make_symlink("nowhere", "dangling")
-      file_details.make_symlink("store", "link")
-    })
+    make_folders("empty")
+    make_link("dangling", to: "nowhere")
+    make_link("link", to: "store")
 
-    (here, in_store) = (names_in("."), store_files())
+    (here, in_store) = (names_in("."), names_in("store"))
     for taken in ["work", "empty", "round", "dangling", "."] {
       expect_refusal("store checkout 1 {taken}", "\"{taken}\": it already exists")
     }
@@ -956,7 +850,7 @@ test "a refused checkout leaves nothing behind" with scenarios {
     expect_refusal("store checkout 1 old/monday", `"old/monday": no such file or folder`)
     expect_refusal("store checkout 2 monday", "there's no snapshot 2")
     expect_refusal("store checkout 1 monday", `"round@1" is damaged`)
-    expect names_in(".") == here and store_files() == in_store
+    expect names_in(".") == here and names_in("store") == in_store
   })
 }
 
@@ -964,30 +858,16 @@ test "even a forged catalog can't lead a checkout out of its folder" with scenar
   path = each("../escaped", "../../escaped", "caps/../../../escaped", "/here/escaped", "")
   with_store(() => {
     _ = ok("add round")
-    main_host().run_function(() => store.change(store.open("store"), (edit opened) => {
+    change_directly((edit opened) => {
       var history = opened.catalog.history
       versions = Map<Text, Text>.of_pairs([(path, "round")])
       history.record(Snapshot { time: Moment.epoch(), note: "", versions }, Set())
       opened.catalog.set_history(history)
-    }))
+    })
 
     before = names_in(".")
     expect run_command("store checkout 1 monday").exit_code == 1
     expect names_in(".") == before
-  })
-}
-
-// Starts with a snapshot of each of round, capped and sloped as `a`, beside an unchanging `b`.
-fn with_three_snapshots(options: Str = "", scene: fn()) {
-  with_store(options, () => {
-    write_file("work/b", bottle(2))
-    for name in ["round", "capped", "sloped"] {
-      write_file("work/a", contents_of(name))
-      _ = saved()
-    }
-
-    expect shape() == "a@1 a@2<a@1 a@3<a@2 b@1"
-    scene()
   })
 }
 
@@ -1001,15 +881,15 @@ test "forgetting deletes just the versions that no other snapshot holds" with sc
     expect_refusal("store forget 2", "there's no snapshot 2")
 
     _ = ok("forget 3")
-    expect store_files() == ["catalog"]
-    expect saved() == "Snapshot 4: 2 new, 0 changed, 0 gone, 0 unchanged"
+    expect names_in("store") == ["catalog"]
+    expect save_work() == "Snapshot 4: 2 new, 0 changed, 0 gone, 0 unchanged"
   })
 }
 
 test "a save is compared with the latest snapshot that remains" with scenarios {
   with_three_snapshots(() => {
     _ = ok("forget 3")
-    expect saved() == "Snapshot 4: 0 new, 1 changed, 0 gone, 1 unchanged"
+    expect save_work() == "Snapshot 4: 0 new, 1 changed, 0 gone, 1 unchanged"
     expect shape() == "a@1 a@2<a@1 a@4<a@2 b@1"
   })
 }
@@ -1019,7 +899,7 @@ test "a favorite or added version outlasts its snapshots, as an ordinary file" w
   with_three_snapshots(() => {
     for step in [command, "repack", "forget 1 2", "unfavorite a@2"] { _ = ok(step) }
     write_file("work/a", contents_of("capped"))
-    _ = saved()
+    _ = save_work()
     expect ok("list 4") == "a@4\nb@1\n"
 
     _ = ok("forget 3 4")
@@ -1028,7 +908,7 @@ test "a favorite or added version outlasts its snapshots, as an ordinary file" w
   })
 }
 
-test "the ticket's day of work" with scenarios {
+test "a day of work is saved, checked out, saved again and forgotten" with scenarios {
   with_store(() => {
     write_file("work/round.obj", "v 0 0 0\nv 30 0 0\nround body\n")
     write_file("work/caps/round.obj", "round cap, 18 mm\n")
@@ -1073,10 +953,10 @@ test "verify names the damaged snapshots last, and each piece of its advice work
 test "damage can be cleared even if an added file lies between two versions" with scenarios {
   with_store(() => {
     write_file("work/a", contents_of("round"))
-    _ = saved()
+    _ = save_work()
     _ = ok("add capped")
     write_file("work/b", contents_of("sloped"))
-    _ = saved()
+    _ = save_work()
     expect shape() == "a@1 b@2<capped capped<a@1"
     flip_byte("store/000001.pack", 100)
 
@@ -1093,10 +973,10 @@ test "damage can be cleared even if an added file lies between two versions" wit
 test "a favorite that's damaged for a while still comes back after a forget" with scenarios {
   with_three_snapshots("--favorite-steps 2", () => {
     _ = ok("favorite a@3")
-    main_host().run_function(() => io.rename("store/000001.pack", "000001.pack"))
+    move("store/000001.pack", "000001.pack")
     expect run_command("store forget 1 2 3").exit_code == 0
     expect shape() == "a@1 a@2<a@1 a@3<a@2"
-    main_host().run_function(() => io.rename("000001.pack", "store/000001.pack"))
+    move("000001.pack", "store/000001.pack")
     expect retrieved("a@3") == contents_of("sloped")
   })
 }
@@ -1109,23 +989,6 @@ table SnapshotTrial | command: Str {
   rename            | "store rename a@1 final"
   favorite          | "store favorite a@1"
   repack            | "store repack"
-}
-
-// The second snapshot's `a` is based on the first's, and the working folder has changed again.
-fn with_two_snapshots(scene: fn()) {
-  with_store(() => {
-    var model = "a round bottle of smoked glass"
-    write_file("work/caps/b", "a gold cap")
-    for facet in ["one", "two", "three"] {
-      model += ", with facet number {facet} on its shoulder"
-      write_file("work/a", model)
-      if facet != "three" { _ = saved() }
-    }
-
-    write_file("work/c", "a square flask")
-    expect shape() == "a@1 a@2<a@1 caps/b@1"
-    scene()
-  })
 }
 
 // The log is left out, since its times differ from run to run.
@@ -1171,10 +1034,10 @@ test "a restored backup costs none of a later save's versions" with scenarios {
   command = each("save work", "forget 1")
   with_two_snapshots(() => {
     backup = back_up_during_a_change()
-    _ = saved()
+    _ = save_work()
     latest = contents_of("store/catalog")
 
-    copy_over_store(backup)
+    write_files("store", backup)
     expect_refusal("store {command}", stale_message("000004.pack, 000005.pack"))
 
     write_file("store/catalog", latest)
@@ -1188,9 +1051,9 @@ test "a renamed file keeps its bytes, its mark and its place, and frees its old 
   with_store(() => {
     _ = ok("add round capped sloped")
     _ = ok("favorite capped")
-    packs = store_files()
+    packs = names_in("store")
     expect ok("rename capped final") == ""
-    expect shape() == "final<round round sloped<final" and store_files() == packs
+    expect shape() == "final<round round sloped<final" and names_in("store") == packs
     expect ok("report").contains("final *")
     expect_refusal("store get capped", `"capped" isn't in the store`)
 
@@ -1260,7 +1123,7 @@ test "a renamed version stays in its snapshots, and is still shared" with scenar
   with_three_snapshots(() => {
     _ = ok("rename b@1 flask")
     _ = ok("add round --as b@1")
-    expect saved() == "Snapshot 4: 0 new, 0 changed, 0 gone, 2 unchanged"
+    expect save_work() == "Snapshot 4: 0 new, 0 changed, 0 gone, 2 unchanged"
     expect ok("list 1") == "a@1\nflask\n" and ok("list 4") == "a@3\nflask\n"
     _ = ok("checkout 3 monday")
     expect files_in("monday") == files_in("work")
@@ -1287,7 +1150,7 @@ test "a version that has the name that a save needs can be renamed out of its wa
     write_file("work/a", bottle(3))
     expect run_command("store save work").stderr.contains("Rename that file")
     _ = ok("rename a@4 first")
-    expect saved() == "Snapshot 4: 0 new, 1 changed, 0 gone, 1 unchanged"
+    expect save_work() == "Snapshot 4: 0 new, 1 changed, 0 gone, 1 unchanged"
   })
 }
 
@@ -1298,7 +1161,7 @@ test "a replaced file goes with its mark and its pack, and a free name needs no 
     _ = ok("add round square")
     _ = ok("favorite {marked}")
     expect ok("rename round square --replace") == ""
-    expect shape() == "square" and store_files() == ["000001.pack", "catalog"]
+    expect shape() == "square" and names_in("store") == ["000001.pack", "catalog"]
     expect ok("rename --replace square final") == ""
     expect shape() == "final" and retrieved("final") == contents_of("round")
     expect ok("report").contains("final *") == (marked == "round")
@@ -1410,14 +1273,10 @@ test "a renamed version outlasts its snapshots, even if it's renamed back" with 
   })
 }
 
-fn copy_store(to: Str) {
-  for name, contents in files_in("store") { write_file("{to}/{name}", contents) }
-}
-
 // Runs a command on `twin`, a copy of the store. Returns its outcome and how many file operations
 // it made.
 fn rehearse(command: Str) -> (CommandResult, Int) {
-  copy_store("twin")
+  write_files("twin", files_in("store"))
   start = sim.file_operations()
   outcome = run_command("twin {command}")
   (outcome, sim.file_operations() - start)
@@ -1509,7 +1368,7 @@ test "whenever another store is moved into place, a command ends in the one that
   command = each(every_command)
   with_two_snapshots(() => {
     _ = ok("add round")
-    copy_store("laptop")
+    write_files("laptop", files_in("store"))
     for step in ["add sloped", "forget 2"] { expect run_command("laptop {step}").exit_code == 0 }
 
     // These are a killed change's, which only a change to their own store may clear away.
@@ -1523,10 +1382,8 @@ test "whenever another store is moved into place, a command ends in the one that
 
     // Before its first operation, a command hasn't begun in either store.
     outcome = run_with_meddler(command, each(2..=operations), () => {
-      main_host().run_function(() => {
-        io.rename("store", "moved")
-        io.rename("laptop", "store")
-      })
+      move("store", "moved")
+      move("laptop", "store")
     })
 
     expect files_in("store") == laptop
@@ -1589,7 +1446,7 @@ test "a small part comes back without the large model beside it, whatever that's
   with_store(() => {
     write_file("work/{large}", stl(0, 200_000))
     for part in 1..=5 { write_file("work/parts/{part}", stl(part, 500)) }
-    _ = saved()
+    _ = save_work()
     if each(false, true) { _ = ok("repack") }
     expect not shape().contains("<{large}")
   })
@@ -1601,7 +1458,7 @@ test "a file is based on one of four times its size, but no larger, even its lat
   with_store(() => {
     for contents in [bottle(1), copy bottle(1)[..size]] {
       write_file("work/a", contents)
-      _ = saved()
+      _ = save_work()
     }
 
     expect shape() == expected
@@ -1616,7 +1473,7 @@ test "large files don't crowd out a small one's own relative" with scenarios {
 
     write_file("work/b", bottle(1, cap: 1))
     write_file("work/c", bottle(1))
-    _ = saved()
+    _ = save_work()
     expect shape().ends_with("b@1 c@1<b@1")
   })
 }
@@ -1624,7 +1481,7 @@ test "large files don't crowd out a small one's own relative" with scenarios {
 // Stores a file against any base at all, as earlier releases might have.
 fn add_against(base: Str, name: Str, contents: List<u8>) {
   write_file(name, contents)
-  main_host().run_function(() => store.change(store.open("store"), (edit opened) => {
+  change_directly((edit opened) => {
     difference = Differ(opened.get(base)).difference(contents)
     digest = sha256.sha256(contents)
     design = Design { size: contents.size, digest, sketch: Sketch(contents), is_favorite: false }
@@ -1632,7 +1489,7 @@ fn add_against(base: Str, name: Str, contents: List<u8>) {
       extent = writer.append(difference)
       catalog.put(name, Entry { design, base, extent, depth: catalog.depth_below(base) })
     })
-  }))
+  })
 }
 
 // Starts with a part that's based on a large model, and a smaller one below a variant of that.
@@ -1657,7 +1514,7 @@ test "an earlier release's store with oversized bases is read as it is, and a re
     expect shape() == "large part<large pin<variant variant<part"
     _ = ok("repack")
     expect not shape().contains("<large") and not shape().contains("pin<")
-    expect store_files().size == 2 and ok("report").contains("part *")
+    expect names_in("store").size == 2 and ok("report").contains("part *")
     for name in ["large", "part", "variant", "pin"] { expect retrieved(name) == contents_of(name) }
   })
 }
