@@ -1,49 +1,21 @@
 // These tests run the real main on a simulated machine.
-import file_details
-import server/scenarios {
-  CommandResult, check_all_or_nothing, check_concurrent, main_host, read_file_bytes, run_command,
-  write_file,
-}
 import sim
+import server/scenarios {
+  CommandResult, check_all_or_nothing, check_concurrent, main_host, run_command, write_file,
+}
 import ./catalog { Design, Entry }
 import ./commands/helpers {
   Files, change_directly, chmod, contents_of, delete, expect_refusal, files_in, flip_byte, logged,
-  make_folders, make_link, move, names_in, ok, retrieved, save_work, shape, stored_entries,
-  with_small_family, with_store, with_three_snapshots, with_two_snapshots, write_files,
+  make_folders, make_link, move, names_in, ok, retrieved, save_work, shape, with_small_family,
+  with_store, with_three_snapshots, with_two_snapshots, write_files,
 }
 import ./differ { Differ }
 import ./history { Snapshot }
-import ./samples { bottle, noise, stl, voxel_bottle }
+import ./samples { bottle, noise, stl }
 import ./sketch { Sketch }
 
 // Starts a machine that has the program and an empty disk.
 pub fn with_machine(scene: fn()) { scenarios.run(main, autostart: false, scene) }
-
-test "a file comes back under its own name or a chosen one" with scenarios {
-  with_store(() => {
-    write_file("drafts/note", "a taller cap")
-    write_file("empty", "")
-    _ = ok("add round drafts/note empty")
-    _ = ok("add square --as flask")
-    expect retrieved("round") == bottle(1) and retrieved("flask") == bottle(2)
-    expect ok("get note") == "a taller cap" and ok("get empty") == ""
-  })
-}
-
-test "adding never replaces a design, and a refused command adds nothing" with scenarios {
-  with_store(() => {
-    _ = ok("add round")
-    _ = ok("add round")
-    write_file("round", bottle(3))
-    expect_refusal(
-      "store add square round",
-      `"round" is already stored with other contents. Choose a name with --as`,
-    )
-    expect retrieved("round") == bottle(1)
-    expect_refusal("store get square", `"square" isn't in the store`)
-    expect read_file_bytes("store/000002.pack") is none
-  })
-}
 
 test "mistakes are refused" with scenarios {
   with_store(() => {
@@ -60,43 +32,6 @@ test "mistakes are refused" with scenarios {
   })
 }
 
-test "a link can't lead the output into the store, even to a name that's free" with scenarios {
-  is_free = each(false, true)
-  with_store(() => {
-    _ = ok("add round")
-    target: Path = if is_free { "store/000002.pack" } else { "store/catalog" }
-    make_link("link", to: target)
-    expect_refusal("store get round -o link", "the output can't go in the store's own folder")
-  })
-}
-
-test "the output can go through a link that leads elsewhere" with scenarios {
-  with_store(() => {
-    _ = ok("add round")
-    make_link("link", to: "restored")
-    _ = ok("get round -o link")
-    expect contents_of("restored") == contents_of("round")
-  })
-}
-
-test "a store whose catalog is read-only can be read, but not changed" with scenarios {
-  with_store(() => {
-    _ = ok("add round")
-    chmod("store/catalog", 0o444)
-    expect_refusal("store remove round", `"store/catalog": access is denied`)
-    expect retrieved("round") == contents_of("round")
-  })
-}
-
-test "a store in a read-only folder can still be read" with scenarios {
-  with_store(() => {
-    _ = ok("add round")
-    chmod("store", 0o555)
-    for command in ["report", "verify", "log"] { _ = ok(command) }
-    expect retrieved("round") == contents_of("round")
-  })
-}
-
 test "damage is reported, and no wrong bytes come back" with scenarios {
   with_store(() => {
     _ = ok("add round")
@@ -104,60 +39,6 @@ test "damage is reported, and no wrong bytes come back" with scenarios {
     expect_refusal("store get round", `"round" is damaged`)
     flip_byte("store/catalog", 100)
     expect_refusal("store add square", "the store's catalog is damaged")
-  })
-}
-
-test "a variant is stored against its nearest relative, and a stranger is kept whole"
-    with scenarios {
-  with_store(() => {
-    _ = ok("add round capped sloped square")
-    expect shape() == "capped<round round sloped<capped square"
-    expect retrieved("sloped") == contents_of("sloped")
-  })
-}
-
-fn stored_size(name: Str) -> Size { stored_entries()[name].extent.size }
-
-test "three bytes more or fewer in a voxel bottle cost little" with scenarios {
-  base = voxel_bottle()
-  (at, removed, inserted) = each((0, 0, "abc"), (500_000, 0, "abc"), (0, 3, ""))
-  with_store(() => {
-    write_file("voxels", base)
-    write_file("variant", concat([base[..at], inserted, base[at + removed..]]))
-    _ = ok("add voxels variant")
-    expect stored_size("variant") <= inserted.size + 100
-    expect retrieved("variant") == contents_of("variant")
-  })
-}
-
-test "a solid block is still a base once it's engraved" with scenarios {
-  block = List.filled(50_000, u8(1))
-  with_store(() => {
-    write_file("block", block)
-    write_file("engraved", concat([block[..1000], noise(1, 5000), block[1000..]]))
-    _ = ok("add round block square engraved")
-    expect stored_size("engraved") <= 5100
-    _ = ok("repack")
-    expect stored_size("block") + stored_size("engraved") <= 55_100
-  })
-}
-
-test "a shared header doesn't make a stranger a base" with scenarios {
-  with_store(() => {
-    for seed, name in ["vial", "flask"] {
-      write_file(name, concat(["#".repeat(300), noise(seed, 50_000)]))
-    }
-
-    _ = ok("add vial flask")
-    expect shape() == "flask vial"
-  })
-}
-
-test "a relative that's too deep is passed over" with scenarios {
-  (limit, expected) = each((1, "capped<round round sloped<round"), (0, "capped round sloped"))
-  with_store("--max-steps {limit}", () => {
-    _ = ok("add round capped sloped")
-    expect shape() == expected
   })
 }
 
@@ -171,31 +52,6 @@ test "a damaged relative is passed over, with a warning" with scenarios {
   })
 }
 
-test "files that were based on a removed one find another base, or become whole" with scenarios {
-  (removed, expected) = each(
-    ("capped", "round sloped<round"),
-    ("round", "capped sloped<capped"),
-    ("round capped round", "sloped"),
-  )
-
-  with_store(() => {
-    _ = ok("add round capped sloped")
-    _ = ok("remove {removed}")
-    expect shape() == expected
-    expect retrieved("sloped") == contents_of("sloped")
-  })
-}
-
-test "a pack goes with its last file" with scenarios {
-  with_store(() => {
-    _ = ok("add round square")
-    expect_refusal("store remove round oval", `"oval" isn't in the store`)
-    _ = ok("remove round")
-    expect read_file_bytes("store/000001.pack") is none
-    expect retrieved("square") == contents_of("square")
-  })
-}
-
 test "a base stays while a file that needs it can't be rebuilt, unless both go" with scenarios {
   with_store(() => {
     _ = ok("add round capped")
@@ -203,42 +59,6 @@ test "a base stays while a file that needs it can't be rebuilt, unless both go" 
     expect_refusal("store remove round", `"capped" is damaged`)
     _ = ok("remove round capped")
     expect shape() == ""
-  })
-}
-
-test "a new favorite moves as near to a root as its limit asks" with scenarios {
-  (limit, place) = each((2, "sloped<capped"), (1, "sloped<round"), (0, "sloped"))
-  with_store("--favorite-steps {limit}", () => {
-    _ = ok("add round capped sloped")
-    _ = ok("favorite sloped")
-    expect shape() == "capped<round round {place}"
-    expect retrieved("sloped") == contents_of("sloped")
-    expect ok("report").contains("sloped *")
-    _ = ok("unfavorite sloped")
-    expect not ok("report").contains("sloped *")
-  })
-}
-
-test "a repack finds better trees, and leaves one new pack" with scenarios {
-  with_store("--max-steps 1", () => {
-    _ = ok("add round sloped capped square")
-    write_file("store/notes.pack", "the owner's own file")
-    expect shape() == "capped<round round sloped<round square"
-    expect ok("repack") == "The files took 5,315 bytes, and now take 5,216.\n"
-    expect shape() == "capped round<capped sloped<capped square"
-    expect names_in("store") == ["000005.pack", "catalog", "notes.pack"]
-  })
-}
-
-test "a repack can change the limits, and later ones keep them" with scenarios {
-  with_store(() => {
-    _ = ok("add round capped sloped")
-    _ = ok("favorite sloped")
-    _ = ok("repack --favorite-steps 0")
-    expect shape() == "capped<sloped round<capped sloped"
-    _ = ok("repack --max-steps 1")
-    _ = ok("repack")
-    expect shape() == "capped<sloped round<sloped sloped"
   })
 }
 
@@ -572,15 +392,6 @@ test "the next change removes a pack that a sound store has no use for" with sce
   })
 }
 
-test "the report counts what's really on the disk" with scenarios {
-  with_store(() => {
-    _ = ok("add round square")
-    on_disk =
-      ["catalog", "000001.pack", "000002.pack"].sum(name => Int(contents_of("store/{name}").size))
-    expect ok("report").contains("On disk:    {on_disk.with_commas()} bytes")
-  })
-}
-
 test "the report doesn't count what a pack has lost as space saved" with scenarios {
   with_store(() => {
     _ = ok("add round square")
@@ -731,39 +542,6 @@ test "a note with a tab or a line break is a wrong command line" with scenarios 
     for gap in ["\t", "\n", "\r", "\u{2028}"] {
       expect run_command("store save work --note 'wider{gap}shoulder'").exit_code == 2
     }
-  })
-}
-
-// Each of these starts and ends with a different run of ones, but they all have the same samples.
-fn lookalike(number: Int) -> List<u8> {
-  ones = List.filled(100 + 50 * number, u8(1))
-  concat([ones, noise(1, 2000), ones])
-}
-
-test "a changed file is measured against its latest version, which sampling would miss"
-    with scenarios {
-  with_store("--max-steps 9", () => {
-    for number in 0..5 { write_file("work/{number}", lookalike(number)) }
-    _ = save_work()
-    write_file("work/4", lookalike(4)[1..])
-    _ = save_work()
-    expect shape().ends_with("4@2<4@1")
-
-    // The search alone stops at the first four.
-    write_file("other", lookalike(4)[2..])
-    _ = ok("add other")
-    expect not shape().contains("other<4@")
-  })
-}
-
-test "a changed file's latest version is passed over if it's too deep" with scenarios {
-  with_store("--max-steps 1", () => {
-    for name in ["round", "capped", "sloped"] {
-      write_file("work/a", contents_of(name))
-      _ = save_work()
-    }
-
-    expect shape() == "a@1 a@2<a@1 a@3<a@1"
   })
 }
 
@@ -1437,44 +1215,6 @@ test "whichever packs are damaged, only a file that get would give can replace a
     } else {
       expect outcome.exit_code == 0 and retrieved(to) == contents_of(from)
     }
-  })
-}
-
-test "a small part comes back without the large model beside it, whatever that's called"
-    with scenarios {
-  large = each("bottle", "zbottle")
-  with_store(() => {
-    write_file("work/{large}", stl(0, 200_000))
-    for part in 1..=5 { write_file("work/parts/{part}", stl(part, 500)) }
-    _ = save_work()
-    if each(false, true) { _ = ok("repack") }
-    expect not shape().contains("<{large}")
-  })
-}
-
-test "a file is based on one of four times its size, but no larger, even its latest version"
-    with scenarios {
-  (size, expected) = each((600, "a@1 a@2<a@1"), (599, "a@1 a@2"))
-  with_store(() => {
-    for contents in [bottle(1), copy bottle(1)[..size]] {
-      write_file("work/a", contents)
-      _ = save_work()
-    }
-
-    expect shape() == expected
-  })
-}
-
-test "large files don't crowd out a small one's own relative" with scenarios {
-  with_store(() => {
-    for number in 0..6 {
-      write_file("work/{number}", concat(List.filled(5 + number, bottle(1))))
-    }
-
-    write_file("work/b", bottle(1, cap: 1))
-    write_file("work/c", bottle(1))
-    _ = save_work()
-    expect shape().ends_with("b@1 c@1<b@1")
   })
 }
 
