@@ -1,4 +1,4 @@
-// Runs random days of work on a store, beside a plain model of the ticket's rules.
+// Runs random days of work on a store, beside a plain model of the rules for snapshots.
 import system { FakeDisk }
 import ./catalog { Limits }
 import ./pack
