@@ -36,7 +36,7 @@ claim never uses files except [
   store.record_seal,
   store.commit,
   store.discard_drafts,
-  store.save,
+  store.write_catalog,
 ]
 
 // A path may come to lead to another store. So apart from a command's output and `init`'s new
@@ -78,11 +78,11 @@ claim never uses store.change except [
   forget,
 ]
 
-claim never uses store.save except [store.create, store.change]
+claim never uses store.write_catalog except [store.create, store.change]
 
 // A pack is only written to a file that has just been made, so never over a sealed one.
 claim never uses io.Folder.open_to_write except [store.begin_draft, store.record_seal]
-claim never uses io.Folder.save except [store.commit, store.save]
+claim never uses io.Folder.save except [store.commit, store.write_catalog]
 
 // A new pack is synced before it takes its name.
 claim before store.record_seal { last pack.Writer.finish returned _ }

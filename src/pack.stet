@@ -5,7 +5,7 @@ import sha256 { Sha256 }
 import ./catalog { Digest, Extent }
 
 const header = "bottles pack 1\n"
-const seal_size = 32
+pub const seal_size = 32
 
 pub fn file_name(number: Size) -> Text { "{number.zero_pad(6)}.pack" }
 

@@ -17,14 +17,13 @@ import io
 import sha256
 import ./catalog { Catalog, Design, Entry, Extent, Limits, total_size }
 import ./delta
-import ./pack
+import ./pack { seal_size }
 import ./problem { Problem }
 
-const seal_size = 32
 const catalog_name = "catalog"
 
-// The catalog file holds this, and then its SHA-256. Packs from `next_pack` on have never been part
-// of the store, so their numbers are free.
+// The catalog file holds this, and then a seal like a pack's. Packs from `next_pack` on have never
+// been part of the store, so their numbers are free.
 data Saved { catalog: Catalog, next_pack: Size, seals: Seals = Map() }
 
 // The seal of each pack that the store has ever had, since other stores use the same numbers.
@@ -51,7 +50,7 @@ pub fn open(path: Path) -> io.Folder {
 
 pub fn create(folder: io.Folder, limits: Limits) {
   // An empty catalog never replaces a store's.
-  claim before save(made) {
+  claim before write_catalog(made) {
     made.folder == folder and any io.Folder.list_names(listed, below) returned names {
       listed == folder and below == "" and every name in names { file_trees.is_unfinished(name) }
     }
@@ -62,7 +61,13 @@ pub fn create(folder: io.Folder, limits: Limits) {
     fail Problem.not_empty(folder.name)
   }
 
-  save(Store { folder, catalog: Catalog(limits), next_pack: 1, seals: Map(), draft_number: 1 })
+  write_catalog(Store {
+    folder,
+    catalog: Catalog(limits),
+    next_pack: 1,
+    seals: Map(),
+    draft_number: 1,
+  })
 }
 
 // Looks at a store while no other command can change it.
@@ -111,8 +116,8 @@ pub fn change<E>(folder: io.Folder, work: fn(edit Store) fails E | Problem | io.
     }
   }
 
-  // Cleaning up saves only the catalog that was already there.
-  claim before save(saved) { last load returned loaded and identical(saved, loaded) }
+  // Cleaning up writes only the catalog that was already there.
+  claim before write_catalog(saved) { last load returned loaded and identical(saved, loaded) }
 
   _lock = folder.lock()
   before = load(folder)
@@ -281,8 +286,8 @@ fn clean_up(store: Store) {
   if unused.is_empty() or not store.find_damage().is_empty() { return }
 
   // They may belong to the previous catalog, which a power cut could still bring back if the last
-  // change stopped before its sync. Saving again rules that out.
-  save(store)
+  // change stopped before its sync. Writing this one again rules that out.
+  write_catalog(store)
   for number in unused { pack.remove(store.folder, number) }
 }
 
@@ -361,7 +366,8 @@ fn load(folder: io.Folder) -> Store {
   }
 }
 
-fn save(store: Store) {
+// Writes the catalog without a draft, which is only safe if it lists no new pack.
+fn write_catalog(store: Store) {
   claim before io.Folder.save(_, name, sealed) {
     name == catalog_name and decode(sealed) == store.saved()
   }
@@ -400,18 +406,13 @@ pub fn Store.get(self, name: Str) -> List<u8> {
     @catalog.files.get(name) is some(entry) and entry.design.describes(result)
   }
 
-  digest = @entry(name).design.digest
+  design = @entry(name).design
   var contents = List<u8>()
   for link in reverse @catalog.chain(name) {
-    payload = pack.read(@folder, link.extent) else fail Problem.damaged_file(name)
-    contents = if link.base is none {
-      payload
-    } else {
-      delta.apply(contents, payload, link.design.size) else fail Problem.damaged_file(name)
-    }
+    contents = @unpack(link, contents) else fail Problem.damaged_file(name)
   }
 
-  if sha256.sha256(contents) != digest { fail Problem.damaged_file(name) }
+  refuse_wrong_bytes(name, design, contents)
   contents
 }
 
@@ -422,15 +423,31 @@ pub fn Store.get_from_base(self, name: Str, base_contents: [u8]) -> List<u8> {
   }
 
   entry = @entry(name)
-  difference = pack.read(@folder, entry.extent) else fail Problem.damaged_file(name)
-  contents =
-    delta.apply(base_contents, difference, entry.design.size) else fail Problem.damaged_file(name)
-  if sha256.sha256(contents) != entry.design.digest { fail Problem.damaged_file(name) }
+  contents = @unpack(entry, base_contents) else fail Problem.damaged_file(name)
+  refuse_wrong_bytes(name, entry.design, contents)
   contents
 }
 
 pub fn Store.get_if_intact(self, name: Str) -> List<u8>? {
   @get(name) catch Problem(:damaged_file(_)) { return none }
+}
+
+// Reads a whole copy, or applies a difference to its base's contents. Returns none if the pack
+// doesn't have it, or it doesn't apply.
+fn Store.unpack(self, entry: Entry, base_contents: [u8]) -> List<u8>? {
+  claim if succeeds and result is some(contents) {
+    contents.size == if entry.base is none { entry.extent.size } else { entry.design.size }
+  }
+
+  payload = try pack.read(@folder, entry.extent)
+  if entry.base is none { return payload }
+  delta.apply(base_contents, payload, entry.design.size)
+}
+
+fn refuse_wrong_bytes(name: Str, design: Design, contents: [u8]) {
+  claim succeeds == (sha256.sha256(contents) == design.digest)
+
+  if sha256.sha256(contents) != design.digest { fail Problem.damaged_file(name) }
 }
 
 // Writes a new pack, which is kept if the catalog refers to it when the change ends.
