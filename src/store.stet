@@ -10,6 +10,8 @@
 //
 // A command opens the folder once, and only works through that. So it stays in the same store,
 // even if the folder is moved and another takes its name.
+part store/catalog_file, store/damage, store/reading, store/writing
+
 import bytes { Bytes }
 import cores
 import file_trees
@@ -19,18 +21,6 @@ import ./catalog { Catalog, Design, Entry, Extent, Limits, total_size }
 import ./delta
 import ./pack { seal_size }
 import ./problem { Problem }
-
-const catalog_name = "catalog"
-
-// The catalog file holds this, and then a seal like a pack's. Packs from `next_pack` on have never
-// been part of the store, so their numbers are free.
-data Saved { catalog: Catalog, next_pack: Size, seals: Seals = Map() }
-
-// The seal of each pack that the store has ever had, since other stores use the same numbers.
-// Earlier releases didn't record these.
-type Seals = Map<Size, List<u8>>
-
-Saved is Bytes { is_saved = true }
 
 pub type Store {
   pub readonly folder: read io.Folder,
@@ -300,32 +290,6 @@ fn remove_temps(folder: io.Folder) {
   }
 }
 
-fn refuse_newer_packs(store: Store) {
-  newer = pack.list(store.folder).filter(number => number >= store.next_pack)
-  if not newer.is_empty() { fail Problem.stale_catalog(newer.map(pack.file_name)) }
-}
-
-// A pack whose seal is broken is only damaged, and has to stay open to mending.
-fn refuse_foreign_packs(store: Store) {
-  claim if succeeds { found_no_foreign_pack(store) }
-
-  var foreign = List<Text>()
-  for number, seal in store.seals {
-    if pack.read_seal(store.folder, number) != seal and pack.is_intact(store.folder, number) {
-      foreign.push(pack.file_name(number))
-    }
-  }
-
-  if not foreign.is_empty() { fail Problem.foreign_packs(foreign) }
-}
-
-spec fn found_no_foreign_pack(store: Store) -> Bool {
-  every number, seal in store.seals {
-    (any pack.read_seal(_, checked) returned found { checked == number and found == seal })
-      or any pack.is_intact(_, checked) returned false { checked == number }
-  }
-}
-
 fn unused_packs(store: Store) -> List<Size> {
   claim if succeeds {
     every number in result { not store.catalog.needs_pack(number) }
@@ -345,172 +309,8 @@ spec fn is_leftover(store: Store, number: Size) -> Bool {
     }
 }
 
-fn load(folder: io.Folder) -> Store {
-  claim if succeeds {
-    result.folder == folder and any io.Folder.read(_, name, _) returned sealed {
-      name == catalog_name and decode(sealed) == result.saved()
-    }
-  }
-
-  sealed = folder.read(catalog_name) catch io.Error { reason: :missing, .. } {
-    fail Problem.not_a_store(folder.name)
-  }
-
-  saved = decode(sealed) else fail Problem.damaged_catalog
-  Store {
-    folder,
-    catalog: saved.catalog,
-    next_pack: saved.next_pack,
-    seals: saved.seals,
-    draft_number: saved.next_pack,
-  }
-}
-
-// Writes the catalog without a draft, which is only safe if it lists no new pack.
-fn write_catalog(store: Store) {
-  claim before io.Folder.save(_, name, sealed) {
-    name == catalog_name and decode(sealed) == store.saved()
-  }
-
-  store.folder.save(catalog_name, encode(store.saved()))
-}
-
-fn Store.saved(self) -> Saved {
-  claim identical(result.catalog, @catalog) and result.next_pack == @next_pack
-  claim identical(result.seals, @seals)
-
-  Saved { catalog: @catalog, next_pack: @next_pack, seals: @seals }
-}
-
-fn encode(saved: Saved) -> List<u8> {
-  claim decode(result) == saved
-
-  encoded = bytes.encode(saved)
-  concat([encoded, sha256.sha256(encoded)])
-}
-
-// Returns none if the seal is broken, or the catalog breaks one of its rules.
-fn decode(sealed: [u8]) -> Saved? {
-  end = try Size.of(sealed.size - seal_size)
-  if sha256.sha256(sealed[..end]) != sealed[end..] { return none }
-  bytes.try_decode<Saved>(sealed[..end])
-}
-
 pub fn Store.entry(self, name: Str) -> read Entry {
   @catalog.files.get(name) else fail Problem.no_such_file(name)
-}
-
-// Rebuilds a file from the whole copy at its root.
-pub fn Store.get(self, name: Str) -> List<u8> {
-  claim if succeeds {
-    @catalog.files.get(name) is some(entry) and entry.design.describes(result)
-  }
-
-  design = @entry(name).design
-  var contents = List<u8>()
-  for link in reverse @catalog.chain(name) {
-    contents = @unpack(link, contents) else fail Problem.damaged_file(name)
-  }
-
-  refuse_wrong_bytes(name, design, contents)
-  contents
-}
-
-// Like `get`, for a difference whose base has already been rebuilt.
-pub fn Store.get_from_base(self, name: Str, base_contents: [u8]) -> List<u8> {
-  claim if succeeds {
-    @catalog.files.get(name) is some(entry) and entry.design.describes(result)
-  }
-
-  entry = @entry(name)
-  contents = @unpack(entry, base_contents) else fail Problem.damaged_file(name)
-  refuse_wrong_bytes(name, entry.design, contents)
-  contents
-}
-
-pub fn Store.get_if_intact(self, name: Str) -> List<u8>? {
-  @get(name) catch Problem(:damaged_file(_)) { return none }
-}
-
-// Reads a whole copy, or applies a difference to its base's contents. Returns none if the pack
-// doesn't have it, or it doesn't apply.
-fn Store.unpack(self, entry: Entry, base_contents: [u8]) -> List<u8>? {
-  claim if succeeds and result is some(contents) {
-    contents.size == if entry.base is none { entry.extent.size } else { entry.design.size }
-  }
-
-  payload = try pack.read(@folder, entry.extent)
-  if entry.base is none { return payload }
-  delta.apply(base_contents, payload, entry.design.size)
-}
-
-fn refuse_wrong_bytes(name: Str, design: Design, contents: [u8]) {
-  claim succeeds == (sha256.sha256(contents) == design.digest)
-
-  if sha256.sha256(contents) != design.digest { fail Problem.damaged_file(name) }
-}
-
-// Writes a new pack, which is kept if the catalog refers to it when the change ends.
-pub fn Store.write_pack<E>(edit self, fill: fn(edit pack.Writer, edit Catalog) fails E | io.Error) {
-  (folder, number) = (@folder, @next_pack)
-  draft = draft_name(@draft_number)
-  @next_pack += 1
-  pack.write(
-    folder,
-    number,
-    seal => record_seal(folder, draft, seal),
-    (edit writer) => fill(edit writer, edit @catalog),
-  )
-}
-
-// Stores one file in a pack of its own. The payload is its difference from the base, if it has one.
-pub fn Store.put(edit self, name: Str, design: Design, base: Text?, payload: [u8]) {
-  proved require @catalog.allows(name, design, base, payload.size)
-  proved require @catalog.rebuilds(design, base, payload)
-  claim if succeeds {
-    @catalog.files.get(name) is some(entry) and entry.design == design and entry.base == base
-  }
-
-  claim @catalog.design_of(name) == design
-    or @catalog.design_of(name) == (old @catalog).design_of(name)
-  claim every other: Text {
-    other == name or @catalog.files.get(other) == (old @catalog.files).get(other)
-  }
-
-  @write_pack((edit writer, edit catalog) => {
-    append_file(edit writer, edit catalog, name, design, base, payload)
-  })
-}
-
-// Appends a file's payload to a pack, and lists it in the catalog.
-pub fn append_file(
-  edit writer: pack.Writer,
-  edit catalog: Catalog,
-  name: Str,
-  design: Design,
-  base: Text?,
-  payload: [u8],
-) {
-  proved require catalog.allows(name, design, base, payload.size)
-  proved require catalog.rebuilds(design, base, payload)
-  claim if succeeds {
-    catalog.files.get(name) is some(entry)
-      and entry.design == design
-      and entry.base == base
-      and entry.depth
-        == (if base is some(base_name) { (old catalog.files)[base_name].depth + 1 } else { 0 })
-      and last pack.Writer.append(_, payload) returned extent
-      and entry.extent == extent
-  } else {
-    identical(catalog, old catalog)
-  }
-
-  claim every other: Text {
-    other == name or catalog.files.get(other) == (old catalog.files).get(other)
-  }
-
-  extent = writer.append(payload)
-  catalog.put(name, Entry { design, base, extent, depth: catalog.depth_below(base) })
 }
 
 // The space that the catalog and its packs take. What a pack has lost mustn't pass for a saving.
@@ -527,41 +327,4 @@ pub fn Store.disk_size(self) -> Size {
   }
 
   total_size(sizes)
-}
-
-// Checks every pack's seal and rebuilds every file, and returns all that's wrong.
-pub fn Store.find_damage(self) -> List<Problem> {
-  // A store only passes if every pack in use was found to be intact.
-  claim if succeeds and result.is_empty() {
-    every _, entry in @catalog.files { was_found_intact(@folder, entry.extent.pack) }
-  }
-
-  claim if succeeds { found_no_later_pack(self) }
-
-  refuse_foreign_packs(self)
-  if unsaved_packs(self).is_empty() { refuse_newer_packs(self) }
-  var damage = List<Problem>()
-  numbers = @catalog.packs().keys().sorted()
-  for done, number in numbers {
-    invariant if damage.is_empty() {
-      every i in 0..done { was_found_intact(@folder, numbers[i]) }
-    }
-
-    if not pack.is_intact(@folder, number) { damage.push(:damaged_pack(pack.file_name(number))) }
-  }
-
-  prove every _, entry in @catalog.files { numbers.has(entry.extent.pack) }
-  names = @catalog.files.keys().sorted()
-  var damaged_names = Set<Text>()
-  for i, is_intact in cores.map(names, name => @get_if_intact(name) is not none) {
-    if not is_intact { damaged_names.add(names[i]) }
-  }
-
-  for name in damaged_names { damage.push(:damaged_file(name)) }
-  for number in @catalog.history.holders(damaged_names) { damage.push(:damaged_snapshot(number)) }
-  damage
-}
-
-spec fn was_found_intact(folder: io.Folder, number: Size) -> Bool {
-  any pack.is_intact(searched, checked) returned true { searched == folder and checked == number }
 }
