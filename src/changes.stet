@@ -1,7 +1,6 @@
 // The changes that are made a file at a time, between repacks.
-import cores
-import io
 import sha256
+import ./bases { place }
 import ./catalog { Catalog, Design, Digest, Entry, Extent, is_orphan, is_oversized }
 import ./differ { Differ, max_edit_overhead }
 import ./history { forgets_just, renames_just }
@@ -9,12 +8,6 @@ import ./pack
 import ./problem { Problem }
 import ./sketch { Sketch }
 import ./store { Store }
-
-// How many of its nearest relatives a file is measured against.
-const candidate_count = 4
-
-// Unrelated files may share a header and a footer, but those are taken to be shorter than this.
-const boilerplate_size = 4096
 
 // Adding the same bytes under the same name again stores nothing, unless it can mend a damaged
 // file.
@@ -171,24 +164,6 @@ pub fn set_favorite(edit store: Store, name: Str, is_favorite: Bool) {
   }
 }
 
-// Stores in another way each file that an earlier release based on a much larger one, which is only
-// rebuilt once for all of them.
-pub fn leave_oversized_bases(edit store: Store) {
-  claim every name: Text {
-    store.catalog.design_of(name) == (old store.catalog).design_of(name)
-  }
-
-  claim if succeeds { pack.write never failed }
-
-  for base, names in store.catalog.oversized_bases() {
-    base_contents = store.get(base)
-    for name in names {
-      entry = store.entry(name)
-      place(edit store, name, entry.design, store.get_from_base(name, base_contents), entry.depth)
-    }
-  }
-}
-
 // Whether the named files have been given this mark, and no design has changed in any other way.
 pub spec fn marks_just(names: [Text], is_favorite: Bool, before: Catalog, after: Catalog) -> Bool {
   every name: Text {
@@ -198,152 +173,4 @@ pub spec fn marks_just(names: [Text], is_favorite: Bool, before: Catalog, after:
       after.design_of(name) == before.design_of(name)
     }
   }
-}
-
-// Stores a file at most `max_depth` steps from a root, in the smallest form that's found.
-fn place(
-  edit store: Store,
-  name: Str,
-  design: Design,
-  contents: [u8],
-  max_depth: Size,
-  leaving: Set<Text> = Set(),
-  previous: Text? = none,
-) {
-  proved require design.describes(contents)
-  proved require store.catalog.allows_depth(name, design, max_depth)
-  claim if succeeds {
-    store.catalog.files.get(name) is some(entry)
-      and entry.design == design
-      and not is_orphan(name, entry, leaving)
-  }
-
-  claim if succeeds { pack.write never failed }
-
-  // An earlier version is always tried as the base, if the limits allow it.
-  claim if succeeds and previous is some(base) and not leaving.has(base) {
-    if (old store.catalog.files).get(base) is some(entry)
-        and entry.depth < max_depth
-        and entry.design.size <= 4 * design.size {
-      any smallest_difference(_, tried, _, _) returned _ { tried.has(base) }
-    }
-  }
-
-  claim every other: Text {
-    other == name or store.catalog.files.get(other) == (old store.catalog.files).get(other)
-  }
-
-  var candidates = candidate_bases(store, design.sketch, contents, max_depth, leaving)
-  if previous is some(base)
-      and may_be_base(store.entry(base), contents.size, max_depth)
-      and not leaving.has(base) {
-    candidates.push_unique(base)
-  }
-
-  match smallest_difference(store, candidates, design, contents) {
-    some((base, difference)) => store.put(name, design, base, difference)
-    none => store.put(name, design, none, contents)
-  }
-}
-
-// Returns the best base and the difference from it, or none if no difference beats the whole file.
-fn smallest_difference(
-  store: Store,
-  candidates: [Text],
-  design: Design,
-  contents: [u8],
-) -> (Text, List<u8>)? {
-  proved require design.describes(contents)
-  claim if succeeds and result is some((base, difference)) {
-    candidates.has(base)
-      and difference.size < design.size
-      and store.catalog.rebuilds(design, base, difference)
-  }
-
-  differences = cores.map(candidates, base => measure(store, base, contents))
-  spec all = differences
-  prove every i, measured in all {
-    if measured is some(difference) { store.catalog.rebuilds(design, candidates[i], difference) }
-  }
-
-  var best: (Text, List<u8>)? = none, best_size = design.size
-  for index, measured in take differences {
-    invariant best_size <= design.size
-
-    // The best difference so far stays paired with the base that it was measured against.
-    invariant if best is some((base, smallest)) {
-      candidates.has(base)
-        and smallest.size < design.size
-        and store.catalog.rebuilds(design, base, smallest)
-    }
-
-    if take measured is some(difference) and difference.size < best_size {
-      best_size = difference.size
-      best = (candidates[index], difference)
-    }
-  }
-
-  best
-}
-
-// Whether the limits let a file of this size be based on this entry.
-fn may_be_base(entry: Entry, size: Size, max_depth: Size) -> Bool {
-  entry.depth < max_depth and not is_oversized(entry.design.size, size)
-}
-
-fn candidate_bases(
-  store: Store,
-  sketch: Sketch,
-  contents: [u8],
-  max_depth: Size,
-  leaving: Set<Text>,
-) -> List<Text> {
-  claim if succeeds {
-    every name in result {
-      store.catalog.files.get(name) is some(entry)
-        and may_be_base(entry, contents.size, max_depth)
-        and not leaving.has(name)
-    }
-  }
-
-  files = store.catalog.files
-  names = files.keys()
-    .filter(name => may_be_base(files[name], contents.size, max_depth) and not leaving.has(name))
-  relatives = sketch.relatives(names.map(name => files[name].design.sketch))
-  sampled = relatives.first_items(candidate_count).map(position => names[position])
-  if sampled.size == candidate_count { return sampled }
-
-  // A repetitive file has few samples, and one edit can displace them all. It leaves the ends
-  // alone.
-  nearest_in_size = names
-    .filter(name => files[name].base is none and not sampled.has(name))
-    .sorted_by(name => (files[name].design.size - contents.size).abs())
-  sampled + nearest_in_size.first_items(candidate_count)
-    .filter(name => has_same_ends(store.folder, files[name].extent, contents))
-}
-
-// Whether a whole copy starts and ends enough like these contents to be a likely relative.
-fn has_same_ends(folder: io.Folder, whole: Extent, contents: [u8]) -> Bool {
-  size = min(whole.size, boilerplate_size)
-  end_offset = Size.of(whole.offset + whole.size - size) else return false
-  start = pack.read(folder, Extent { ..whole, size }) else return false
-  end = pack.read(folder, Extent { ..whole, offset: end_offset, size }) else return false
-  shared = start.common_prefix(contents).size + end.common_suffix(contents).size
-  shared > max_edit_overhead and shared >= min(min(whole.size, contents.size) / 2, boilerplate_size)
-}
-
-// Returns none if the base is damaged, since that shouldn't stop another file from being saved.
-fn measure(store: Store, base: Str, contents: [u8]) -> List<u8>? {
-  claim every design: Design {
-    if succeeds and result is some(difference) and design.describes(contents) {
-      store.catalog.rebuilds(design, base, difference)
-    }
-  }
-
-  base_contents = store.get_if_intact(base) else {
-    Log.line("bottles: {base} is damaged, so it isn't used as a base")
-    return none
-  }
-
-  Differ(base_contents).difference(contents)
 }

@@ -1,5 +1,6 @@
 // Arranges all of a store's files afresh, and writes them into one new pack.
 import cores
+import ./bases { place }
 import ./catalog { Catalog, Limits, is_oversized }
 import ./changes
 import ./differ { Differ }
@@ -20,9 +21,11 @@ pub fn repack(edit store: Store, limits: Limits) {
   claim if succeeds { store.catalog.limits == limits }
   claim identical(store.catalog.history, old store.catalog.history)
 
-  changes.leave_oversized_bases(edit store)  // What follows gets each file many times.
+  // This comes first, since the plan may keep any file's current base.
+  leave_oversized_bases(edit store)
+
   names = names_by_rank(store.catalog)
-  placements = plan.arrange(measure(store, names, limits))
+  placements = plan.arrange(measure_choices(store, names, limits))
   links = links_in_order(names, placements)
 
   source = copy store
@@ -31,6 +34,25 @@ pub fn repack(edit store: Store, limits: Limits) {
     packed.set_history(source.catalog.history)
     catalog = packed
   })
+}
+
+// Moves each file that an earlier release based on a much larger one. The rest of a repack gets
+// each file about ten times, and would rebuild that large base every time. This rebuilds it just
+// once.
+fn leave_oversized_bases(edit store: Store) {
+  claim every name: Text {
+    store.catalog.design_of(name) == (old store.catalog).design_of(name)
+  }
+
+  claim if succeeds { pack.write never failed }
+
+  for base, names in store.catalog.oversized_bases() {
+    base_contents = store.get(base)
+    for name in names {
+      entry = store.entry(name)
+      place(edit store, name, entry.design, store.get_from_base(name, base_contents), entry.depth)
+    }
+  }
 }
 
 // Favorites rank first, since they'll be near a root. The digests shuffle the rest.
@@ -91,7 +113,7 @@ fn choose_trials(catalog: Catalog, names: [Text]) -> List<Trial> {
 }
 
 // Keeps only the differences' sizes, since there are too many to hold in memory.
-fn measure(store: Store, names: [Text], limits: Limits) -> List<plan.File> {
+fn measure_choices(store: Store, names: [Text], limits: Limits) -> List<plan.File> {
   proved require every name: Text { names.has(name) == store.catalog.files.has(name) }
   claim if succeeds { plan.are_linked(result) }
   claim if succeeds {
