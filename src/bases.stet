@@ -1,7 +1,7 @@
 // Chooses a base for one file, and stores it, without moving any other.
 import cores
 import io
-import ./catalog { Design, Entry, Extent, is_orphan, is_oversized }
+import ./catalog { Catalog, Design, Extent, is_orphan, is_oversized }
 import ./differ { Differ, max_edit_overhead }
 import ./pack
 import ./sketch { Sketch }
@@ -13,7 +13,8 @@ const candidate_count = 4
 // Unrelated files may share a header and a footer, but those are taken to be shorter than this.
 const boilerplate_size = 4096
 
-// Stores a file at most `max_depth` steps from a root, in the smallest form that's found.
+// Stores a file at most `max_depth` steps from a root, in the smallest form that's found. It isn't
+// based on any file that's `leaving` the store. `previous` is an earlier version of it to try.
 pub fn place(
   edit store: Store,
   name: Str,
@@ -46,17 +47,60 @@ pub fn place(
     other == name or store.catalog.files.get(other) == (old store.catalog.files).get(other)
   }
 
-  var candidates = likely_bases(store, design.sketch, contents, max_depth, leaving)
-  if previous is some(base)
-      and may_be_base(store.entry(base), contents.size, max_depth)
-      and not leaving.has(base) {
-    candidates.push_unique(base)
-  }
-
+  allowed = allowed_bases(store.catalog, design.size, max_depth, leaving)
+  var candidates = likely_bases(store, allowed, design.sketch, contents)
+  if previous is some(base) and allowed.has(base) { candidates.push_unique(base) }
   match smallest_difference(store, candidates, design, contents) {
     some((base, difference)) => store.put(name, design, base, difference)
     none => store.put(name, design, none, contents)
   }
+}
+
+// Returns every file that one of this size may be based on.
+fn allowed_bases(catalog: Catalog, size: Size, max_depth: Size, leaving: Set<Text>) -> List<Text> {
+  claim every name: Text {
+    result.has(name)
+      == (catalog.files.get(name) is some(entry)
+        and entry.depth < max_depth
+        and entry.design.size <= 4 * size
+        and not leaving.has(name))
+  }
+
+  catalog.files.keys().filter(name => {
+    entry = catalog.files[name]
+    entry.depth < max_depth and not is_oversized(entry.design.size, size) and not leaving.has(name)
+  })
+}
+
+// Picks the few of these files that are worth measuring.
+fn likely_bases(store: Store, names: [Text], sketch: Sketch, contents: [u8]) -> List<Text> {
+  proved require every name in names { store.catalog.files.has(name) }
+  claim if succeeds {
+    every name in result { names.has(name) }
+  }
+
+  files = store.catalog.files
+  relatives = sketch.relatives(names.map(name => files[name].design.sketch))
+  sampled = relatives.first_items(candidate_count).map(position => names[position])
+  if sampled.size == candidate_count { return sampled }
+
+  // A repetitive file has few samples, and one edit can displace them all. It leaves the ends
+  // alone.
+  nearest_in_size = names
+    .filter(name => files[name].base is none and not sampled.has(name))
+    .sorted_by(name => (files[name].design.size - contents.size).abs())
+  sampled + nearest_in_size.first_items(candidate_count)
+    .filter(name => has_same_ends(store.folder, files[name].extent, contents))
+}
+
+// Whether a whole copy starts and ends enough like these contents to be a likely relative.
+fn has_same_ends(folder: io.Folder, whole: Extent, contents: [u8]) -> Bool {
+  size = min(whole.size, boilerplate_size)
+  end_offset = Size.of(whole.offset + whole.size - size) else return false
+  start = pack.read(folder, Extent { ..whole, size }) else return false
+  end = pack.read(folder, Extent { ..whole, offset: end_offset, size }) else return false
+  shared = start.common_prefix(contents).size + end.common_suffix(contents).size
+  shared > max_edit_overhead and shared >= min(min(whole.size, contents.size) / 2, boilerplate_size)
 }
 
 // Returns the best base and the difference from it, or none if no difference beats the whole file.
@@ -97,52 +141,6 @@ fn smallest_difference(
   }
 
   best
-}
-
-// Whether the limits let a file of this size be based on this entry.
-fn may_be_base(entry: Entry, size: Size, max_depth: Size) -> Bool {
-  entry.depth < max_depth and not is_oversized(entry.design.size, size)
-}
-
-fn likely_bases(
-  store: Store,
-  sketch: Sketch,
-  contents: [u8],
-  max_depth: Size,
-  leaving: Set<Text>,
-) -> List<Text> {
-  claim if succeeds {
-    every name in result {
-      store.catalog.files.get(name) is some(entry)
-        and may_be_base(entry, contents.size, max_depth)
-        and not leaving.has(name)
-    }
-  }
-
-  files = store.catalog.files
-  names = files.keys()
-    .filter(name => may_be_base(files[name], contents.size, max_depth) and not leaving.has(name))
-  relatives = sketch.relatives(names.map(name => files[name].design.sketch))
-  sampled = relatives.first_items(candidate_count).map(position => names[position])
-  if sampled.size == candidate_count { return sampled }
-
-  // A repetitive file has few samples, and one edit can displace them all. It leaves the ends
-  // alone.
-  nearest_in_size = names
-    .filter(name => files[name].base is none and not sampled.has(name))
-    .sorted_by(name => (files[name].design.size - contents.size).abs())
-  sampled + nearest_in_size.first_items(candidate_count)
-    .filter(name => has_same_ends(store.folder, files[name].extent, contents))
-}
-
-// Whether a whole copy starts and ends enough like these contents to be a likely relative.
-fn has_same_ends(folder: io.Folder, whole: Extent, contents: [u8]) -> Bool {
-  size = min(whole.size, boilerplate_size)
-  end_offset = Size.of(whole.offset + whole.size - size) else return false
-  start = pack.read(folder, Extent { ..whole, size }) else return false
-  end = pack.read(folder, Extent { ..whole, offset: end_offset, size }) else return false
-  shared = start.common_prefix(contents).size + end.common_suffix(contents).size
-  shared > max_edit_overhead and shared >= min(min(whole.size, contents.size) / 2, boilerplate_size)
 }
 
 // Returns none if the base is damaged, since that shouldn't stop another file from being saved.

@@ -70,7 +70,8 @@ fn names_by_rank(catalog: Catalog) -> List<Text> {
 //
 // Near relatives alone would run out of steps along a line of drafts. So going outward, this also
 // takes each relative that outranks all the nearer ones. That's about log n of them, at all
-// distances, and neighbors agree on them, so they make good hubs.
+// distances, and neighbors agree on them, so they make good hubs. Oversized ones are left out
+// first, so that they can't crowd out those that may be used.
 fn candidate_bases(sketches: [Sketch], sizes: [Size], file: Size) -> List<Size> {
   proved require file < sketches.size, sizes.size == sketches.size
   claim every base in result { base < sketches.size }
@@ -257,9 +258,11 @@ fn payload(store: Store, link: Link) -> Payload {
 
   contents = store.get(link.name)
   if link.base is some(base) {
-    // The plan measured this difference on an earlier read, but it's this one that's stored.
     base_contents = store.get(base)
     difference = Differ(base_contents).difference(contents)
+
+    // The plan should already meet both rules, but that isn't proved: it measured an earlier read,
+    // and takes each file's current base on trust. So the proofs rest on this check.
     if difference.size < contents.size and not is_oversized(base_contents.size, contents.size) {
       return Payload { base, bytes: difference }
     }
