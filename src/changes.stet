@@ -47,7 +47,10 @@ pub fn mend(edit store: Store, name: Str, contents: [u8], digest: Digest) {
   }
 
   design = store.entry(name).design
-  if design.digest != digest or design.size != contents.size { fail Problem.name_taken(name) }
+  if design.digest != digest or design.size != contents.size {
+    fail Problem.name_taken_for_add(name)
+  }
+
   if store.get_if_intact(name) is none { store.put(name, design, none, contents) }
 }
 
@@ -136,7 +139,7 @@ pub fn rename(edit store: Store, from: Str, to: Str, may_replace: Bool) {
   _ = store.entry(from)
   if from == to { return }
   if store.catalog.files.has(to) {
-    if not may_replace { fail Problem.new_name_taken(to) }
+    if not may_replace { fail Problem.name_taken_for_rename(to) }
     _ = store.get(from)  // This refuses a damaged file.
     remove(edit store, Set.of([to]))
   }

@@ -5,10 +5,10 @@ pub type Problem =
   | not_empty(folder: Text)
   | no_such_file(name: Text)
   | no_such_snapshot(number: Int)
-  | name_taken(name: Text)
-  | new_name_taken(name: Text)
+  | name_taken_for_add(name: Text)
+  | name_taken_for_rename(name: Text)
+  | name_taken_for_save(name: Text)
   | held(name: Text, snapshots: List<Int>)
-  | version_name_taken(name: Text)
   | not_a_file(path: Text, kind: Text)
   | not_utf8(path: Text)
   | folder_in_store(folder: Text)
@@ -29,14 +29,15 @@ pub Problem is Shown {
       :not_empty(folder) => "\"{folder}\" isn't empty, and a new store needs a folder of its own"
       :no_such_file(name) => "\"{name}\" isn't in the store"
       :no_such_snapshot(number) => "there's no snapshot {number}"
-      :name_taken(name) =>
+      :name_taken_for_add(name) =>
         "\"{name}\" is already stored with other contents. Choose a name with --as"
-      :new_name_taken(name) => "another file has the name \"{name}\". To delete it, use --replace"
+      :name_taken_for_rename(name) =>
+        "another file has the name \"{name}\". To delete it, use --replace"
+      :name_taken_for_save(name) => "a new version needs the name \"{name}\", which another stored "
+        + "file has. Rename that file"
       :held(name, snapshots) => "\"{name}\" can't be removed, since it's in "
         + (if snapshots.size == 1 { "snapshot " } else { "snapshots " })
         + snapshots.map(number => "{number}").join(", ")
-      :version_name_taken(name) => "a new version needs the name \"{name}\", which another stored "
-        + "file has. Rename that file"
       :not_a_file(path, kind) => "\"{path}\" is {kind}, and only files and folders can be saved"
       :not_utf8(path) => "\"{path}\" can't be saved, since its path isn't UTF-8"
       :folder_in_store(folder) => "\"{folder}\" is the store's own folder, or is inside it"

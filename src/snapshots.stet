@@ -63,7 +63,7 @@ fn save_file(edit store: Store, path: Str, contents: [u8], previous: Text?) -> (
   }
 
   name = "{path}@{store.catalog.history.next_number}"
-  if store.catalog.files.has(name) { fail Problem.version_name_taken(name) }
+  if store.catalog.files.has(name) { fail Problem.name_taken_for_save(name) }
   changes.insert(edit store, name, contents, digest, previous)
   (name, true)
 }

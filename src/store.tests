@@ -42,7 +42,7 @@ fn Model.add(edit self, name: Str, contents: List<u8>) {
     expect change(
       open("store"),
       (edit store) => changes.add(edit store, name, contents),
-    ) fails Problem(:name_taken(_))
+    ) fails Problem(:name_taken_for_add(_))
   }
 }
 
@@ -54,7 +54,8 @@ fn Model.rename(edit self, from: Str, to: Str, may_replace: Bool) {
   if not @files.has(from) {
     expect rename_file(from, to, may_replace) fails Problem(:no_such_file(name)) and name == from
   } else if to != from and @files.has(to) and not may_replace {
-    expect rename_file(from, to, may_replace) fails Problem(:new_name_taken(name)) and name == to
+    expect rename_file(from, to, may_replace) fails Problem(:name_taken_for_rename(name))
+      and name == to
   } else {
     rename_file(from, to, may_replace)
     file = @files.swap_remove(from) else panic("it's there")
@@ -254,7 +255,7 @@ fn Job.run(self) {
       for name in ["oval", "square"] { changes.add(edit store, name, name) }
       if self is :refused_add { changes.add(edit store, "round", "other bytes") }
     }
-  }) catch Problem(:name_taken(_)) {}
+  }) catch Problem(:name_taken_for_add(_)) {}
 }
 
 // Returns the files as they were after this many of the job's writes, or none if it made fewer.
