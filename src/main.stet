@@ -1,6 +1,8 @@
 // bottles STORE COMMAND
 must only panic explicitly
 
+part main/effects
+
 import cli
 import file_details
 import io
@@ -17,82 +19,6 @@ import ./report { listing, log, report }
 import ./snapshots
 import ./store
 import ./working
-
-// Nothing can write or delete a file by going around these, and the claims on them.
-claim never uses files except [
-  files.read,
-  io.Folder.lock,
-  io.make_folders,
-  io.Folder.sync,
-  io.save_or_print,
-  new_folder.create,
-  new_folder.add_file,
-  pack.write,
-  pack.Writer.append,
-  pack.remove,
-  store.open,
-  store.remove_temps,
-  store.begin_draft,
-  store.record_seal,
-  store.commit,
-  store.discard_drafts,
-  store.write_catalog,
-]
-
-// A path may come to lead to another store. So apart from a command's output and `init`'s new
-// folder, nothing is locked, written or deleted except through a folder or a file that's open.
-claim never uses files except [
-  files.read,
-  io.make_folders,
-  io.save_or_print,
-  new_folder.create,
-  io.Folder.open_to_edit,
-  io.Folder.lock,
-  io.Folder.make_folders,
-  io.Folder.create_new,
-  io.Folder.open_to_write,
-  io.Folder.save,
-  io.Folder.rename,
-  io.Folder.remove,
-  io.Folder.sync,
-  io.File.add,
-  io.File.write_at,
-  io.File.sync,
-  io.File.close,
-]
-
-claim never uses io.save_or_print except [get]
-claim never uses new_folder.create except [snapshots.check_out]
-claim never uses new_folder.add_file except [snapshots.check_out]
-claim never uses pack.remove except [store.change]
-claim never uses pack.withdraw except [store.change]
-claim never uses io.Folder.rename except [pack.rename, store.commit]
-
-claim never uses store.change except [
-  add,
-  remove,
-  rename,
-  set_favorites,
-  repack_store,
-  save,
-  forget,
-]
-
-claim never uses store.write_catalog except [store.create, store.change]
-
-// A pack is only written to a file that has just been made, so never over a sealed one.
-claim never uses io.Folder.open_to_write except [store.begin_draft, store.record_seal]
-claim never uses io.Folder.save except [store.commit, store.write_catalog]
-
-// A new pack is synced before it takes its name.
-claim before store.record_seal { last pack.Writer.finish returned _ }
-
-// An entry only gets its base and its extent from `append_file`, whose callers prove that those
-// bytes rebuild the file. `Catalog.rename` proves that it keeps both, whatever their names.
-claim never uses Catalog.put except [store.append_file, Catalog.mark, Catalog.settle]
-
-// Console can't report a failed write, so the commands use `print`.
-claim never uses Console except [cli.read, cli.report, io.save_or_print, io.with_stdout]
 
 // Stores large, similar files as differences from one another.
 data Options {
@@ -451,3 +377,7 @@ fn main() -> u8 {
 
   0
 }
+
+// A new pack is synced before it takes its name. This belongs with the claims in main/effects.stet,
+// but a whole program's `claim before` has to be in this file.
+claim before store.record_seal { last pack.Writer.finish returned _ }
