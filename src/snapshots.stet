@@ -31,7 +31,7 @@ pub fn save(edit store: Store, folder: Path, note: Str) {
 
     invariant every name in made { not (old store.catalog.files).has(name) }
     invariant every other: Text { versions.has(other) == paths[..done].has(other) }
-    invariant every other, name in versions { was_read(other, name, store.catalog) }
+    invariant every other, name in versions { was_saved_as(other, name, store.catalog) }
 
     (name, is_new) = save_file(edit store, path, working.read_below(top, path), latest.get(path))
     versions[path] = name
@@ -82,10 +82,11 @@ pub spec fn has_what_was_read(catalog: Catalog, number: Int) -> Bool {
     and (any working.list_files returned paths {
       every path: Text { snapshot.versions.has(path) == paths.has(path) }
     })
-    and every path, name in snapshot.versions { was_read(path, name, catalog) }
+    and every path, name in snapshot.versions { was_saved_as(path, name, catalog) }
 }
 
-spec fn was_read(path: Str, name: Str, catalog: Catalog) -> Bool {
+// Whether the catalog has what was read at this path, under this name.
+spec fn was_saved_as(path: Str, name: Str, catalog: Catalog) -> Bool {
   any working.read_below(_, from) returned contents {
     from == path and catalog.design_of(name)?.digest == sha256.sha256(contents)
   }
