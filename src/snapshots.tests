@@ -4,7 +4,9 @@ import ./catalog { Limits }
 import ./pack
 import ./repack
 import ./samples { bottle }
-import ./store { change, create, inspect, open }
+import ./test_store {
+  change_store, create_store, find_damage, inspect_store, open_store, pack_numbers,
+}
 
 with Fs, Disk, FileInfo, FileControl = FakeDisk.new()
 
@@ -114,7 +116,7 @@ fn Model.apply(edit self, action: Action) -> Bool {
 
 // Does it for real, and returns false if it's refused.
 fn Action.run(self) -> Bool {
-  change(open("store"), (edit store) => match self {
+  change_store((edit store) => match self {
     :edit_and_save(place, shape) => {
       work = io.Folder.open_to_edit("work")
       work.remove(place.path)
@@ -136,7 +138,7 @@ fn Action.run(self) -> Bool {
 }
 
 fn Model.check(self) {
-  inspect(open("store"), store => {
+  inspect_store(store => {
     expect store.catalog.files.keys().sorted() == @files.keys().sorted()
     for name, file in @files { expect store.get(name) == contents(file.shape) }
 
@@ -164,7 +166,7 @@ const morning: List<Action> = [
 type Day = List<Action> where it.size <= 12
 
 fn start() {
-  create(io.Folder.open_or_create("store"), Limits { steps: 3, favorite_steps: 1 })
+  create_store()
   io.make_folders("work/caps")
 }
 
@@ -199,8 +201,6 @@ test "any kind of file can be given any kind of name" {
   ])
 }
 
-fn find_damage() -> List<Problem> { inspect(open("store"), store => store.find_damage()) }
-
 test "whichever pack is lost, forgetting and then removing what's damaged clears it" (
   day: Day,
   lost: Size,
@@ -208,14 +208,14 @@ test "whichever pack is lost, forgetting and then removing what's damaged clears
   set_time_limit(120s)
   start()
   for action in morning + day { _ = action.run() }
-  packs = pack.list(open("store"))
+  packs = pack_numbers()
   if packs.is_empty() { return }
-  pack.remove(open("store"), packs[lost % packs.size])
+  pack.remove(open_store(), packs[lost % packs.size])
 
   numbers = find_damage().filter_map(found => if found is :damaged_snapshot(n) { n } else { none })
-  change(open("store"), (edit store) => forget(edit store, numbers))
+  change_store((edit store) => forget(edit store, numbers))
   names: List<Text> =
     find_damage().filter_map(found => if found is :damaged_file(name) { name } else { none })
-  change(open("store"), (edit store) => changes.remove(edit store, Set.of(names)))
+  change_store((edit store) => changes.remove(edit store, Set.of(names)))
   expect find_damage().is_empty()
 }

@@ -4,6 +4,10 @@ import ./changes
 import ./history { Snapshot }
 import ./repack
 import ./samples { Edit, bottle }
+import ./test_store {
+  change_store, create_store, find_damage, first_limits, inspect_store, open_store, pack_numbers,
+  stored_catalog,
+}
 
 with Fs, Disk, FileInfo, FileControl = FakeDisk.new()
 
@@ -20,11 +24,10 @@ type Action =
   | set_limits(steps: Few, favorite_steps: Few)
 
 data ModelFile { contents: List<u8>, is_favorite: Bool = false }
-data Model { files: Map<Text, ModelFile> = Map(), limits: Limits }
+data Model { files: Map<Text, ModelFile> = Map(), limits: Limits = first_limits }
 
-fn saved() -> Saved { inspect(open("store"), Store.saved) }
-fn disk_size() -> Size { inspect(open("store"), Store.disk_size) }
-fn find_damage() -> List<Problem> { inspect(open("store"), Store.find_damage) }
+fn next_pack_number() -> Size { inspect_store(store => store.next_pack) }
+fn disk_size() -> Size { inspect_store(Store.disk_size) }
 
 fn Contents.bytes(self) -> List<u8> {
   match self {
@@ -35,19 +38,24 @@ fn Contents.bytes(self) -> List<u8> {
   }
 }
 
-fn Model.add(edit self, name: Str, contents: List<u8>) {
-  if @files.get_or_insert(name, ModelFile { contents }).contents == contents {
-    change(open("store"), (edit store) => changes.add(edit store, name, contents))
-  } else {
-    expect change(
-      open("store"),
-      (edit store) => changes.add(edit store, name, contents),
-    ) fails Problem(:name_taken_for_add(_))
-  }
+fn add_file(name: Str, contents: [u8]) {
+  change_store((edit store) => changes.add(edit store, name, contents))
+}
+
+fn remove_files(names: Set<Text>) {
+  change_store((edit store) => changes.remove(edit store, names))
 }
 
 fn rename_file(from: Str, to: Str, may_replace: Bool) {
-  change(open("store"), (edit store) => changes.rename(edit store, from, to, may_replace))
+  change_store((edit store) => changes.rename(edit store, from, to, may_replace))
+}
+
+fn Model.add(edit self, name: Str, contents: List<u8>) {
+  if @files.get_or_insert(name, ModelFile { contents }).contents == contents {
+    add_file(name, contents)
+  } else {
+    expect add_file(name, contents) fails Problem(:name_taken_for_add(_))
+  }
 }
 
 fn Model.rename(edit self, from: Str, to: Str, may_replace: Bool) {
@@ -68,37 +76,34 @@ fn Model.run(edit self, action: Action) {
     :add(file, contents) => @add(file.name, contents.bytes())
     :remove(first, second) => {
       names = Set.of(@files.keys().filter(name => name == first.name or name == second.name))
-      change(open("store"), (edit store) => changes.remove(edit store, names))
+      remove_files(names)
       @files.retain((name, _) => not names.has(name))
     }
     :rename(from, to, may_replace) => @rename(from.name, to.name, may_replace)
     :set_favorite(file, is_favorite) => {
       if not @files.has(file.name) { return }
-      change(
-        open("store"),
-        (edit store) => changes.set_favorite(edit store, file.name, is_favorite),
-      )
+      change_store((edit store) => changes.set_favorite(edit store, file.name, is_favorite))
       @files[file.name].is_favorite = is_favorite
     }
     :repack => {
-      before = saved().catalog.stored_size()
-      change(open("store"), (edit store) => repack.repack(edit store, @limits))
-      expect saved().catalog.stored_size() <= before and pack.list(open("store")).size <= 1
+      before = stored_catalog().stored_size()
+      change_store((edit store) => repack.repack(edit store, @limits))
+      expect stored_catalog().stored_size() <= before and pack_numbers().size <= 1
     }
     :set_limits(steps, favorite_steps) => {
       @limits = Limits { steps, favorite_steps }
-      change(open("store"), (edit store) => repack.repack(edit store, @limits))
+      change_store((edit store) => repack.repack(edit store, @limits))
     }
   }
 }
 
 fn Model.check(self) {
-  folder = open("store")
+  folder = open_store()
   store = load(folder)
   entries = store.catalog.files
   expect store.catalog.limits == @limits
   expect entries.keys().sorted() == @files.keys().sorted()
-  expect Set.of(pack.list(open("store"))) == Set.of(entries.map((_, entry) => entry.extent.pack))
+  expect Set.of(pack_numbers()) == Set.of(entries.map((_, entry) => entry.extent.pack))
   for name, file in @files {
     expect store.get(name) == file.contents
     expect entries[name].design.is_favorite == file.is_favorite
@@ -117,18 +122,18 @@ fn Model.check(self) {
 
 test "the rules hold after every step of any history" (actions: List<Action>) {
   set_time_limit(120s)
-  var model = Model { limits: Limits { steps: 3, favorite_steps: 1 } }
-  create(io.Folder.open_or_create("store"), model.limits)
+  create_store()
+  var model = Model {}
 
   // A line of variants that reaches the limit makes even a short history worth running.
   for i, name in ["a", "b", "c", "d", "e"] { model.add(name, bottle(1, i / 2, (i + 1) / 2)) }
-  expect saved().catalog.files["d"].depth == 3
+  expect stored_catalog().files["d"].depth == 3
 
   var sealed = Map<Size, List<u8>>()
   for action in actions {
     model.run(action)
     model.check()
-    for number in pack.list(open("store")) {
+    for number in pack_numbers() {
       contents = io.read("store/{pack.file_name(number)}")
       expect sealed.get_or_insert(number, contents) == contents
     }
@@ -138,27 +143,26 @@ test "the rules hold after every step of any history" (actions: List<Action>) {
 test "an edit that keeps half of a file is stored in its new bytes plus 100" (drawn: Edit) {
   modest = Edit { ..drawn, removed: drawn.removed / 2 }
   _ = live_through([:add(:a, :raw(modest.base())), :add(:b, :raw(modest.target()))])
-  expect saved().catalog.files["b"].extent.size <= modest.new_bytes().size + 100
+  expect stored_catalog().files["b"].extent.size <= modest.new_bytes().size + 100
 }
 
 data Pack { number: Size, contents: List<u8> }
 
 fn packs_on_disk() -> List<Pack> {
-  pack.list(open("store"))
-    .map(number => Pack { number, contents: io.read("store/{pack.file_name(number)}") })
+  pack_numbers().map(number => Pack { number, contents: io.read("store/{pack.file_name(number)}") })
 }
 
 // Makes a store with this history, and returns every pack that it has ever had.
 fn live_through(actions: [Action]) -> List<Pack> {
-  var model = Model { limits: Limits { steps: 3, favorite_steps: 1 } }
-  create(io.Folder.open_or_create("store"), model.limits)
+  create_store()
+  var model = Model {}
   var packs = List<Pack>()
   for action in actions {
     // Repacking an empty store writes a pack with nothing in it, and deletes it at once.
     if model.files.is_empty() and action is :repack | :set_limits(_, _) {
       header = "bottles pack 1\n"
       contents = concat([header, sha256.sha256(header)])
-      packs.push(Pack { number: saved().next_pack, contents })
+      packs.push(Pack { number: next_pack_number(), contents })
     }
 
     model.run(action)
@@ -176,10 +180,8 @@ fn swap_catalogs(theirs: [Action], ours: [Action]) {
 
   // Removing every file would leave no pack in use.
   io.copy_file("theirs/catalog", "store/catalog")
-  names = Set.of(saved().catalog.files.keys())
-  change(open("store"), (edit store) => changes.remove(edit store, names)) catch Problem(_) {
-    expect not only_ours.is_empty()
-  }
+  names = Set.of(stored_catalog().files.keys())
+  remove_files(names) catch Problem(_) { expect not only_ours.is_empty() }
 
   expect only_ours.all(kept => packs_on_disk().has(kept))
 }
@@ -188,20 +190,20 @@ test "an empty file's pack is the same as an empty store's" {
   swap_catalogs([:repack], [:add(:a, :raw([]))])
 }
 
-type History = List<Action> where it.size <= 6
+type FewActions = List<Action> where it.size <= 6
 
 test "another store's catalog never costs a pack that only this one wrote" (
-  common: History,
-  theirs: History,
-  ours: History,
+  common: FewActions,
+  theirs: FewActions,
+  ours: FewActions,
 ) {
   swap_catalogs(common + theirs, common + ours)
 }
 
 test "wherever a pack is cut, the store isn't measured as smaller" {
   model = "a round bottle of smoked glass"
-  history: List<Action> = [:add(:a, :raw(model.bytes)), :add(:b, :raw(concat([model, ", capped"])))]
-  _ = live_through(if each(false, true) { history + [Action.repack] } else { history })
+  adds: List<Action> = [:add(:a, :raw(model.bytes)), :add(:b, :raw(concat([model, ", capped"])))]
+  _ = live_through(if each(false, true) { adds + [Action.repack] } else { adds })
   for whole in packs_on_disk() {
     path: Path = "store/{pack.file_name(whole.number)}"
     for size in 0..whole.contents.size {
@@ -217,7 +219,7 @@ test "wherever a pack is cut, the store isn't measured as smaller" {
 test "whichever packs have broken seals, just those are found" {
   _ = live_through([Name.a, :b, :c, :d].map(name => Action.add(name, :raw(name.name.bytes))))
   var expected = List<Problem>()
-  for number in pack.list(open("store")) {
+  for number in pack_numbers() {
     if each(false, true) {
       // This is in the header, so the pack's file still comes back.
       Fs.files["store/{pack.file_name(number)}"][0] ^= 1
@@ -229,8 +231,8 @@ test "whichever packs have broken seals, just those are found" {
 }
 
 test "a power cut during a refused change doesn't make the catalog look old" {
-  create(io.Folder.open_or_create("store"), Limits { steps: 3, favorite_steps: 1 })
-  folder = open("store")
+  create_store()
+  folder = open_store()
   Disk.power_loss_after = each(0..30)
   expect change(folder, (edit store) => {
     changes.add(edit store, "round", "a round bottle")
@@ -239,15 +241,15 @@ test "a power cut during a refused change doesn't make the catalog look old" {
 
   Disk.restart(each(0..10))
 
-  change(open("store"), (edit store) => changes.add(edit store, "oval", "an oval bottle"))
-  expect saved().catalog.files.keys() == ["oval"]
+  add_file("oval", "an oval bottle")
+  expect stored_catalog().files.keys() == ["oval"]
   expect io.list_names("store") == ["000001.pack", "catalog"]
 }
 
 type Job = nothing | add_two | add_another | refused_add | repack
 
 fn Job.run(self) {
-  change(open("store"), (edit store) => match self {
+  change_store((edit store) => match self {
     :nothing => {}
     :add_another => changes.add(edit store, "cap", "a gold cap")
     :repack => repack.repack(edit store, store.catalog.limits)
@@ -267,22 +269,22 @@ fn Job.run_and_back_up(self, moment: Size) -> Map<Text, List<u8>>? {
 
 test "whenever a backup was made, restoring it costs no pack that a later change wrote" {
   set_time_limit(300s)
-  create(io.Folder.open_or_create("store"), Limits { steps: 3, favorite_steps: 1 })
-  change(open("store"), (edit store) => changes.add(edit store, "round", "a round bottle"))
+  create_store()
+  add_file("round", "a round bottle")
   (caught, moment) = (each(Job.add_two, Job.refused_add, Job.repack), each(0..=60))
   backup = caught.run_and_back_up(moment) else return
   expect moment < 60
 
   was_killed = each(false, true)
   if was_killed { Fs.files = backup }
-  caught_packs = pack.list(open("store"))
+  caught_packs = pack_numbers()
 
   // Doing the same again writes packs with the same numbers and the same seals.
   each(Job.all).run()
-  expect io.list_names("store").size == saved().catalog.packs().size + 1
+  expect io.list_names("store").size == stored_catalog().packs().size + 1
 
   for path, contents in backup { Fs.files[path] = contents }
-  newer = pack.list(open("store")).filter(number => number >= saved().next_pack)
+  newer = pack_numbers().filter(number => number >= next_pack_number())
 
   // The change that the backup caught may count as killed, if the newer packs are all its own.
   later = newer.filter(number => {
@@ -303,7 +305,7 @@ test "whenever a backup was made, restoring it costs no pack that a later change
 
 test "a snapshot outlasts a repack, and keeps its versions from being removed" {
   _ = live_through([:add(:a, :variant(0, 0)), :add(:b, :variant(0, 1))])
-  change(open("store"), (edit store) => {
+  change_store((edit store) => {
     var history = store.catalog.history
     for name in ["a", "b", "a"] {
       versions = Map<Text, Text>.of_pairs([("round", name)])
@@ -314,16 +316,14 @@ test "a snapshot outlasts a repack, and keeps its versions from being removed" {
   })
 
   Job.repack.run()
-  expect change(open("store"), (edit store) => changes.remove(edit store, Set.of([
-    "a",
-  ]))) fails Problem(:held("a", numbers)) and numbers == [1, 3]
+  expect remove_files(Set.of(["a"])) fails Problem(:held("a", numbers)) and numbers == [1, 3]
 }
 
 // A random history seldom adds a file after a much larger relative.
 test "the rules hold for relatives of any sizes, in any order" {
   set_time_limit(120s)
-  var model = Model { limits: Limits { steps: 3, favorite_steps: 1 } }
-  create(io.Folder.open_or_create("store"), model.limits)
+  create_store()
+  var model = Model {}
   sizes: List<Contents> = [:variant(0, 0), :piece(0), :piece(1), :piece(2), :piece(3)]
   for name in [Name.a, :b, :c] { model.run(:add(name, each(sizes))) }
   model.check()

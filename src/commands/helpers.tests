@@ -7,6 +7,7 @@ import ../main { with_machine }
 import ../problem { Problem }
 import ../samples { bottle }
 import ../store { Store }
+import ../test_store { change_store, stored_catalog }
 
 // The simulated machine's files
 
@@ -87,7 +88,7 @@ pub fn logged() -> List<Text> {
 // The store from the inside, for what no command shows or does
 
 pub fn stored_entries() -> Map<Text, Entry> {
-  main_host().run_function(() => store.inspect(store.open("store"), opened => opened.catalog.files))
+  main_host().run_function(() => stored_catalog().files)
 }
 
 // Describes the trees by name, as in "a b<a", where a is whole and b is based on it.
@@ -99,7 +100,7 @@ pub fn shape() -> Text {
 }
 
 pub fn change_directly(work: fn(edit Store) fails Problem | io.Error) {
-  main_host().run_function(() => store.change(store.open("store"), work))
+  main_host().run_function(() => change_store(work))
 }
 
 // Stores to start from
