@@ -5,15 +5,11 @@ import math
 import os
 import random
 import re
-import subprocess
 from pathlib import Path
 
+from program import bottles
+
 SEGMENTS = 240
-
-
-def bottles(*args):
-    command = [os.environ["PROGRAM"], "store", *args]
-    return subprocess.run(command, check=True, stdout=subprocess.PIPE).stdout
 
 
 @functools.cache

@@ -8,11 +8,7 @@ import struct
 import subprocess
 from pathlib import Path
 
-PROGRAM = os.environ["PROGRAM"]
-
-
-def bottles(*args):
-    return subprocess.run([PROGRAM, *args], check=True, stdout=subprocess.PIPE).stdout
+from program import bottles, command_line
 
 
 def files_in(folder):
@@ -40,10 +36,10 @@ def growing_model():
         ("saved", ["save", "work"], "a.stl@1"),
         ("added", ["add", "work/a.stl"], "a.stl"),
     ]:
-        bottles(store, "init")
+        bottles("init", store=store)
         empty = files_in(store)
         Path("work/a.stl").write_bytes(before)
-        with subprocess.Popen([PROGRAM, store, *args], stderr=subprocess.PIPE) as command:
+        with subprocess.Popen(command_line(*args, store=store), stderr=subprocess.PIPE) as command:
             with open("work/a.stl", "r+b", buffering=0) as model:
                 wait_until_read(command, 1_000_000)
                 model.write(after[:84])
@@ -52,7 +48,7 @@ def growing_model():
             error = command.stderr.read()
 
         if command.returncode == 0:
-            assert bottles(store, "get", name) in (before, after[: len(before)], after), args
+            assert bottles("get", name, store=store) in (before, after[: len(before)], after), args
         else:
             assert command.returncode == 1 and b"work/a.stl" in error, error
             assert files_in(store) == empty
@@ -61,10 +57,10 @@ def growing_model():
 @contextlib.contextmanager
 def moving_in(store):
     """Makes a store and a newer copy of it, and gives a function that moves the copy into place."""
-    bottles(store, "init")
+    bottles("init", store=store)
     shutil.copytree(store, "laptop")
     Path("new.obj").write_text("new design")
-    bottles("laptop", "add", "new.obj")
+    bottles("add", "new.obj", store="laptop")
     laptop = files_in("laptop")
 
     def move():
@@ -73,24 +69,25 @@ def moving_in(store):
 
     yield move
     assert files_in(store) == laptop
-    bottles(f"{store}.old", "verify")
+    bottles("verify", store=f"{store}.old")
 
 
 def store_moved_during_a_save():
     with moving_in("shelf") as move:
-        with subprocess.Popen([PROGRAM, "shelf", "save", "work"]) as save:
+        with subprocess.Popen(command_line("save", "work", store="shelf")) as save:
             wait_until_read(save, 1_000_000)
             move()
-    assert save.returncode == 0 and bottles("shelf.old", "list", "1") == b"a.stl@1\n"
+    assert save.returncode == 0 and bottles("list", "1", store="shelf.old") == b"a.stl@1\n"
 
 
 def store_moved_while_add_reads_a_pipe():
     os.mkfifo("pipe")
     with moving_in("rack") as move:
-        with subprocess.Popen([PROGRAM, "rack", "add", "pipe"]) as add, open("pipe", "wb") as pipe:
+        command = command_line("add", "pipe", store="rack")
+        with subprocess.Popen(command) as add, open("pipe", "wb") as pipe:
             move()
             pipe.write(b"a cap")
-    assert add.returncode == 0 and bottles("rack.old", "get", "pipe") == b"a cap"
+    assert add.returncode == 0 and bottles("get", "pipe", store="rack.old") == b"a cap"
 
 
 growing_model()

@@ -6,15 +6,11 @@ import random
 import re
 import shutil
 import struct
-import subprocess
 from pathlib import Path
 
+from program import bottles
+
 rng = random.Random(1)
-
-
-def bottles(*args):
-    command = [os.environ["PROGRAM"], "store", *args]
-    return subprocess.run(command, check=True, stdout=subprocess.PIPE).stdout.decode()
 
 
 def write_stl(path, count):
@@ -23,7 +19,7 @@ def write_stl(path, count):
 
 def check_reads():
     """A part reads at most itself and four others."""
-    reads = re.findall(r"part\d+\S* .* ([\d,]+)$", bottles("report"), re.MULTILINE)
+    reads = re.findall(r"part\d+\S* .* ([\d,]+)$", bottles("report").decode(), re.MULTILINE)
     assert len(reads) == 1000 and all(int(size.replace(",", "")) <= 5 * 5084 for size in reads)
 
 

@@ -8,20 +8,16 @@ import subprocess
 import time
 from pathlib import Path
 
-STORE = [os.environ["PROGRAM"], "store"]
+from program import bottles, command_line
 
 
-def bottles(*args):
-    return subprocess.run([*STORE, *args], check=True, stdout=subprocess.PIPE).stdout
-
-
-def files_in(folder):
+def paths_in(folder):
     return sorted(path.relative_to(folder) for path in Path(folder).rglob("*") if path.is_file())
 
 
 def assert_same(folder, other):
-    assert files_in(folder) == files_in(other)
-    for path in files_in(folder):
+    assert paths_in(folder) == paths_in(other)
+    for path in paths_in(folder):
         assert filecmp.cmp(folder / path, other / path, shallow=False), path
 
 
@@ -66,7 +62,7 @@ def large_folder():
 
 def killed_checkout():
     os.mkdir("out")
-    with subprocess.Popen([*STORE, "checkout", "3", "out/monday"]) as checkout:
+    with subprocess.Popen(command_line("checkout", "3", "out/monday")) as checkout:
         while checkout.poll() is None and not any(files for _, _, files in os.walk("out")):
             time.sleep(0.001)
         checkout.kill()

@@ -4,46 +4,48 @@ import os
 import subprocess
 from pathlib import Path
 
-STORE = [os.environ["PROGRAM"], "store"]
+from program import bottles, command_line
+
 MODEL = b"v 1.0 2.0 3.0\n" * 200_000  # This is more than a pipe holds.
 
 
-def bottles(*args):
-    return subprocess.run([*STORE, *args], check=True, stdout=subprocess.PIPE, timeout=30).stdout
+def promptly(*args):
+    """Runs a command that no stalled pipe may hold up."""
+    return bottles(*args, timeout=30)
 
 
 def get_feeds_add():
     """This is `get round | add --as`, when add starts first."""
     os.mkfifo("pipe")
-    with subprocess.Popen([*STORE, "add", "pipe", "--as", "copy"]) as add:
+    with subprocess.Popen(command_line("add", "pipe", "--as", "copy")) as add:
         with open("pipe", "wb") as pipe:  # This waits until add is reading.
-            pipe.write(bottles("get", "round"))
-    assert add.returncode == 0 and bottles("get", "copy") == MODEL
+            pipe.write(promptly("get", "round"))
+    assert add.returncode == 0 and promptly("get", "copy") == MODEL
 
 
 def no_stalled_pipe_holds_the_store():
     """A change goes through while add waits for any one of its inputs, or get for its reader."""
     os.mkfifo("slow")
     for files in (["slow"], ["round", "slow"], ["slow", "round"]):
-        with subprocess.Popen([*STORE, "add", *files]) as add, open("slow", "wb") as pipe:
+        with subprocess.Popen(command_line("add", *files)) as add, open("slow", "wb") as pipe:
             pipe.write(MODEL)
-            bottles("repack")
+            promptly("repack")
             pipe.write(b"a cap")
-        assert add.returncode == 0 and bottles("get", "slow") == MODEL + b"a cap", files
-        bottles("remove", "slow")
+        assert add.returncode == 0 and promptly("get", "slow") == MODEL + b"a cap", files
+        promptly("remove", "slow")
 
     os.symlink("/dev/stdout", "link")
     for out in ([], ["-o", "/dev/stdout"], ["-o", "link"]):
-        with subprocess.Popen([*STORE, "get", "round", *out], stdout=subprocess.PIPE) as get:
+        with subprocess.Popen(command_line("get", "round", *out), stdout=subprocess.PIPE) as get:
             first = get.stdout.read(1)
-            bottles("repack")
+            promptly("repack")
             assert first + get.stdout.read() == MODEL, out
 
 
 def get_writes_to_a_pipe():
     """This is a shell's `-o >(gzip)`."""
     reader, writer = os.pipe()
-    command = [*STORE, "get", "round", "-o", f"/dev/fd/{writer}"]
+    command = command_line("get", "round", "-o", f"/dev/fd/{writer}")
     with subprocess.Popen(command, pass_fds=[writer]) as get, open(reader, "rb") as pipe:
         os.close(writer)
         assert pipe.read() == MODEL
@@ -56,14 +58,14 @@ def lost_output_is_a_failed_write():
     on_snapshots = (["save", "work"], ["log"], ["list", "1"])
     for command in (["get", "round"], ["report"], ["verify"], ["repack"], *on_snapshots):
         with open("/dev/full", "wb") as full:
-            ran = subprocess.run([*STORE, *command], stdout=full, stderr=subprocess.PIPE)
+            ran = subprocess.run(command_line(*command), stdout=full, stderr=subprocess.PIPE)
         assert ran.returncode == 1, ran
         assert ran.stderr == b'bottles: "standard output": the disk is full\n', ran
 
 
 Path("round").write_bytes(MODEL)
-bottles("init")
-bottles("add", "round")
+promptly("init")
+promptly("add", "round")
 get_feeds_add()
 no_stalled_pipe_holds_the_store()
 get_writes_to_a_pipe()
