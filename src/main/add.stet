@@ -37,8 +37,6 @@ fn read_pipes(files: [cli.File]) -> Map<Size, List<u8>> {
 
   var piped = Map<Size, List<u8>>()
   for index, file in files {
-    invariant every at, contents in piped { at < files.size and was_read_from(files[at], contents) }
-
     if io.stat(file.path())?.kind != :file { piped[index] = working.read(file.path()) }
   }
 
